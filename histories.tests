@@ -1,0 +1,66 @@
+data Product { sku: Text, cents: Int, views: Int = 0 }
+
+type Catalog = History<Text, Product, Int>
+
+fn sku_of(product: Product) -> Text { product.sku }
+fn has_same_price(a: Product, b: Product) -> Bool { a.cents == b.cents }
+fn is_within_a_cent(a: Product, b: Product) -> Bool { (a.cents - b.cents).abs() <= 1 }
+
+fn saw(cents: Int) -> Product { Product { sku: "tools/saw", cents } }
+fn hose(cents: Int) -> Product { Product { sku: "garden/hose", cents } }
+
+fn full(time: Int, items: List<Product>) -> Snapshot<Product, Int> { Snapshot { time, items } }
+
+fn catalog_of(snapshots: [Snapshot<Product, Int>]) -> Catalog {
+  var catalog = Catalog.new(sku_of, has_same_price)
+  for snapshot in snapshots { catalog.add(snapshot) }
+  catalog
+}
+
+fn period(item: Product?, first_seen: Int, last_seen: Int) -> Period<Product, Int> {
+  Period { item, first_seen, last_seen }
+}
+
+test "an empty history has no keys and no periods" {
+  catalog = catalog_of([])
+  expect catalog.keys() == [] and catalog.periods("tools/saw") == [] and catalog.latest is none
+}
+
+test "unchanged sightings are joined, and the first one is kept" {
+  catalog = catalog_of([full(1, [saw(500)]), full(4, [Product { ..saw(500), views: 9 }])])
+  expect catalog.periods("tools/saw") == [period(saw(500), 1, 4)]
+  expect catalog.latest == 4
+}
+
+test "a change, a disappearance and a return each begin a period" {
+  catalog = catalog_of([
+    full(1, [saw(500), hose(90)]),
+    full(2, [hose(90), saw(600)]),
+    full(3, [hose(90)]),
+    full(4, []),
+    full(5, [saw(600)]),
+  ])
+
+  expect catalog.keys() == ["tools/saw", "garden/hose"]
+  expect catalog.periods("garden/hose") == [period(hose(90), 1, 3), period(none, 4, 5)]
+  expect catalog.periods("tools/saw")
+    == [period(saw(500), 1, 1), period(saw(600), 2, 2), period(none, 3, 4), period(saw(600), 5, 5)]
+}
+
+test "small changes that add up begin a new period" {
+  var catalog = Catalog.new(sku_of, is_within_a_cent)
+  for time in 0..4 { catalog.add(full(time, [saw(500 + time)])) }
+  expect catalog.periods("tools/saw") == [period(saw(500), 0, 1), period(saw(502), 2, 3)]
+}
+
+test "a snapshot that's older than the newest is refused" {
+  var catalog = catalog_of([full(5, [saw(500)])])
+  expect catalog.add(full(4, [])) fails :out_of_order(4, 5)
+  expect catalog == catalog_of([full(5, [saw(500)])])
+}
+
+test "a snapshot that gives one key two states is refused whole" {
+  var catalog = catalog_of([full(1, [saw(500)])])
+  expect catalog.add(full(2, [hose(90), saw(500), saw(600)])) fails :conflict("tools/saw", 2)
+  expect catalog == catalog_of([full(1, [saw(500)])])
+}
