@@ -7,8 +7,30 @@ import ./periods { Step }
 
 pub type Period<Item: Owned, Time: Owned> = periods.Period<Item, Time>
 
-// What was listed at one time.
-pub data Snapshot<Item: Owned, Time: Owned> { time: Time, items: List<Item> }
+// The keys that a snapshot would have listed if they'd been there. It's a set of keys and not a
+// test of items, since a missing item can't be looked at. `matching` takes a named function, as in
+// `:matching(is_in_department(_, "tools"))`.
+pub type Scope<K: Key + Owned> = everything | keys(Set<K>) | matching(fn(K) -> Bool)
+
+pub fn Scope.covers(self, key: K) -> Bool {
+  match self {
+    :everything => true
+    :keys(keys) => keys.has(key)
+    :matching(matches) => matches(key)
+  }
+}
+
+// What was listed at one time. A key that's in the scope and isn't listed was absent. An item
+// that's listed was present, whatever the scope says. The scope has no default, since a partial
+// listing that's taken for a full one would remove everything else.
+pub data Snapshot<K: Key + Owned, Item: Owned, Time: Owned> {
+  time: Time,
+  items: List<Item>,
+  scope: Scope<K>,
+}
+
+// A past snapshot without its items.
+data Coverage<K: Key + Owned, Time: Owned> { time: Time, scope: Scope<K> }
 
 // Why a snapshot wasn't added.
 pub type Refusal<K: Owned, Time: Owned> =
@@ -22,6 +44,10 @@ pub type History<K: Key + Owned + Copy, Item: Owned + Copy, Time: Ordered + Key 
   is_same: fn(Item, Item) -> Bool,
   timelines: Map<K, List<Period<Item, Time>>>,
 
+  // These say when a key that has no timeline yet was absent. A scope that names its keys isn't
+  // kept here, since each of those keys gets a timeline.
+  coverage: List<Coverage<K, Time>>,
+
   // The time of the newest snapshot.
   pub readonly latest: Time?,
 }
@@ -32,24 +58,27 @@ pub fn History.new(
   take key_of: fn(Item) -> K,
   take is_same: fn(Item, Item) -> Bool,
 ) -> History<K, Item, Time> {
-  History { key_of, is_same, timelines: Map(), latest: none }
+  History { key_of, is_same, timelines: Map(), coverage: [], latest: none }
 }
 
 // Adds the next snapshot. If it's refused, the history is left as it was.
-pub fn History.add(edit self, snapshot: Snapshot<Item, Time>) fails Refusal<K, Time> {
+pub fn History.add(edit self, snapshot: Snapshot<K, Item, Time>) fails Refusal<K, Time> {
   time = snapshot.time
   if @latest is some(latest) and time <= latest { fail :out_of_order(time, latest) }
 
   steps = @plan(snapshot)
   for key, step in steps {
-    periods.take_step(edit @timelines.get_or_insert(key, []), step, time)
+    edit timeline = @timelines.get_or_insert_by(key, () => absence<K, Item, Time>(@coverage, key))
+    periods.take_step(edit timeline, step, time)
   }
 
+  if snapshot.scope is not :keys(_) { @coverage.push(Coverage { time, scope: snapshot.scope }) }
   @latest = time
 }
 
 // Works out what a snapshot does to each key, before anything is changed.
-fn History.plan(self, snapshot: Snapshot<Item, Time>) -> Map<K, Step<Item>> fails Refusal<K, Time> {
+fn History.plan(self, snapshot: Snapshot<K, Item, Time>) -> Map<K, Step<Item>>
+    fails Refusal<K, Time> {
   var steps = Map<K, Step<Item>>()
   for item in snapshot.items {
     key = @key_of(item)
@@ -58,18 +87,53 @@ fn History.plan(self, snapshot: Snapshot<Item, Time>) -> Map<K, Step<Item>> fail
     steps[key] = if is_unchanged { :extend } else { :begin(item) }
   }
 
-  for key, timeline in @timelines {
-    if steps.has(key) { continue }
-    steps[key] = if timeline.last()?.item is none { :extend } else { :begin(none) }
+  missing = match snapshot.scope {
+    :keys(keys) => keys.filter_map(key => if steps.has(key) { none } else { some(key) })
+    else => @timelines.filter_map((key, _) => {
+      if snapshot.scope.covers(key) and not steps.has(key) { some(key) } else { none }
+    })
+  }
+
+  for key in missing {
+    was_absent = @with_periods(key, known => known.last() is some(last) and last.item is none)
+    steps[key] = if was_absent { :extend } else { :begin(none) }
   }
 
   steps
 }
 
-// Returns every key that a snapshot has listed, including those that have since disappeared.
-pub fn History.keys(self) -> List<K> { @timelines.keys() }
+// Returns the periods of a key that has no timeline: one of absence if any snapshot covered it.
+fn absence<K: Key + Owned, Item: Owned, Time: Owned + Copy>(
+  coverage: [Coverage<K, Time>],
+  key: K,
+) -> List<Period<Item, Time>> {
+  first = coverage.first_where(past => past.scope.covers(key)) else return []
+  last = coverage.last_where(past => past.scope.covers(key)) else return []
+  [Period { item: none, first_seen: first.time, last_seen: last.time }]
+}
 
-// Returns a key's periods, oldest first, including those in which it was absent.
+// Returns every key that a snapshot has listed, including those that have since disappeared.
+pub fn History.keys(self) -> List<K> {
+  @timelines.filter_map((key, timeline) => {
+    if timeline.any(period => period.item is not none) { some(key) } else { none }
+  })
+}
+
+// Returns a key's periods, oldest first, including those in which it was absent. There are none if
+// no snapshot has listed or covered it.
 pub fn History.periods(self, key: K) -> List<Period<Item, Time>> {
-  copy @timelines.get(key) else []
+  @with_periods(key, known => copy known)
+}
+
+// Calls `use` with a key's periods, without copying them.
+fn History.with_periods<K, Item, Time, R: Owned>(
+  self,
+  key: K,
+  use: fn([Period<Item, Time>]) -> R,
+) -> R {
+  if @timelines.get(key) is some(timeline) {
+    use(timeline)
+  } else {
+    use(absence<K, Item, Time>(@coverage, key))
+  }
 }

@@ -1,17 +1,27 @@
 data Product { sku: Text, cents: Int, views: Int = 0 }
 
 type Catalog = History<Text, Product, Int>
+type Listing = Snapshot<Text, Product, Int>
 
 fn sku_of(product: Product) -> Text { product.sku }
 fn has_same_price(a: Product, b: Product) -> Bool { a.cents == b.cents }
 fn is_within_a_cent(a: Product, b: Product) -> Bool { (a.cents - b.cents).abs() <= 1 }
+fn is_in_department(sku: Text, name: Str) -> Bool { sku.starts_with("{name}/") }
 
 fn saw(cents: Int) -> Product { Product { sku: "tools/saw", cents } }
 fn hose(cents: Int) -> Product { Product { sku: "garden/hose", cents } }
 
-fn full(time: Int, items: List<Product>) -> Snapshot<Product, Int> { Snapshot { time, items } }
+fn full(time: Int, items: List<Product>) -> Listing { Snapshot { time, items, scope: :everything } }
 
-fn catalog_of(snapshots: [Snapshot<Product, Int>]) -> Catalog {
+fn department(time: Int, name: Str, items: List<Product>) -> Listing {
+  Snapshot { time, items, scope: :matching(is_in_department(_, name)) }
+}
+
+fn spot_check(time: Int, skus: List<Text>, items: List<Product>) -> Listing {
+  Snapshot { time, items, scope: :keys(Set.of(skus)) }
+}
+
+fn catalog_of(snapshots: [Listing]) -> Catalog {
   var catalog = Catalog.new(sku_of, has_same_price)
   for snapshot in snapshots { catalog.add(snapshot) }
   catalog
@@ -63,4 +73,50 @@ test "a snapshot that gives one key two states is refused whole" {
   var catalog = catalog_of([full(1, [saw(500)])])
   expect catalog.add(full(2, [hose(90), saw(500), saw(600)])) fails :conflict("tools/saw", 2)
   expect catalog == catalog_of([full(1, [saw(500)])])
+}
+
+test "an item outside a partial snapshot's scope isn't removed, or counted as seen" {
+  catalog = catalog_of([
+    full(1, [saw(500), hose(90)]),
+    department(2, "garden", [hose(90)]),
+    spot_check(3, ["garden/hose"], [hose(90)]),
+  ])
+
+  expect catalog.periods("tools/saw") == [period(saw(500), 1, 1)]
+  expect catalog.periods("garden/hose") == [period(hose(90), 1, 3)]
+}
+
+test "an item inside a partial snapshot's scope is removed" {
+  partial = each(department(2, "tools", []), spot_check(2, ["tools/saw"], []))
+  catalog = catalog_of([full(1, [saw(500)]), partial])
+  expect catalog.periods("tools/saw") == [period(saw(500), 1, 1), period(none, 2, 2)]
+}
+
+test "sightings are joined across snapshots that didn't cover them" {
+  catalog = catalog_of([full(1, [saw(500)]), department(2, "garden", []), full(3, [saw(500)])])
+  expect catalog.periods("tools/saw") == [period(saw(500), 1, 3)]
+}
+
+test "a new item was absent only in the earlier snapshots that covered it" {
+  catalog = catalog_of([
+    department(1, "garden", []),
+    full(2, []),
+    department(3, "tools", []),
+    department(4, "garden", []),
+    full(5, [saw(500)]),
+  ])
+
+  expect catalog.periods("tools/saw") == [period(none, 2, 3), period(saw(500), 5, 5)]
+}
+
+test "an item that's listed outside the scope counts as seen" {
+  catalog = catalog_of([department(1, "garden", [saw(500)]), spot_check(2, [], [saw(500)])])
+  expect catalog.periods("tools/saw") == [period(saw(500), 1, 2)]
+}
+
+test "a key that was covered but never listed has a period of absence, and isn't among the keys" {
+  catalog = catalog_of([department(1, "tools", []), spot_check(2, ["tools/saw"], [])])
+  expect catalog.periods("tools/saw") == [period(none, 1, 2)]
+  expect catalog.periods("tools/file") == [period(none, 1, 1)]
+  expect catalog.periods("garden/hose") == [] and catalog.keys() == []
 }
