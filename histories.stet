@@ -32,10 +32,21 @@ pub data Snapshot<K: Key + Owned, Item: Owned, Time: Owned> {
 // A past snapshot without its items.
 data Coverage<K: Key + Owned, Time: Owned> { time: Time, scope: Scope<K> }
 
-// Why a snapshot wasn't added.
+// Why a snapshot wasn't added. One that's out of order is older than the newest, and can't be
+// fitted in because a period doesn't keep the times between its first and its last. In a conflict,
+// a key has two states at one time, so no reading could give back both.
 pub type Refusal<K: Owned, Time: Owned> =
   | out_of_order(time: Time, latest: Time)
   | conflict(key: K, time: Time)
+
+pub Refusal<K: Shown + Owned, Time: Shown + Owned> is Shown {
+  fn text(self) -> Text {
+    match self {
+      :out_of_order(time, latest) => "the snapshot at {time} is older than the one at {latest}"
+      :conflict(key, time) => "{key} has two different states at {time}"
+    }
+  }
+}
 
 // The history of every item in a series of snapshots. A Time can be a Date, a Moment, an Int or
 // anything else that's ordered. `Key` rules out floats, since a NaN has no place in the order.
@@ -61,10 +72,11 @@ pub fn History.new(
   History { key_of, is_same, timelines: Map(), coverage: [], latest: none }
 }
 
-// Adds the next snapshot. If it's refused, the history is left as it was.
+// Adds the next snapshot. It may have the same time as the last one, and may list a key twice, as
+// long as each key has one state at that time. If it's refused, the history is left as it was.
 pub fn History.add(edit self, snapshot: Snapshot<K, Item, Time>) fails Refusal<K, Time> {
   time = snapshot.time
-  if @latest is some(latest) and time <= latest { fail :out_of_order(time, latest) }
+  if @latest is some(latest) and time < latest { fail :out_of_order(time, latest) }
 
   steps = @plan(snapshot)
   for key, step in steps {
@@ -82,9 +94,17 @@ fn History.plan(self, snapshot: Snapshot<K, Item, Time>) -> Map<K, Step<Item>>
   var steps = Map<K, Step<Item>>()
   for item in snapshot.items {
     key = @key_of(item)
-    if steps.has(key) { fail :conflict(key, snapshot.time) }
-    is_unchanged = @timelines.get(key)?.last()?.item is some(kept) and @is_same(kept, item)
-    steps[key] = if is_unchanged { :extend } else { :begin(item) }
+    step = @step_for(key, item, snapshot.time)
+    if steps.get(key) is some(first) {
+      is_repeat = match first {
+        :extend => step is :extend
+        :begin(kept) => periods.agrees(kept, item, @is_same)
+      }
+
+      if not is_repeat { fail :conflict(key, snapshot.time) }
+    } else {
+      steps[key] = step
+    }
   }
 
   missing = match snapshot.scope {
@@ -94,12 +114,14 @@ fn History.plan(self, snapshot: Snapshot<K, Item, Time>) -> Map<K, Step<Item>>
     })
   }
 
-  for key in missing {
-    was_absent = @with_periods(key, known => known.last() is some(last) and last.item is none)
-    steps[key] = if was_absent { :extend } else { :begin(none) }
-  }
-
+  for key in missing { steps[key] = @step_for(key, none, snapshot.time) }
   steps
+}
+
+fn History.step_for(self, key: K, seen: read Item?, time: Time) -> Step<Item>
+    fails Refusal<K, Time> {
+  step = @with_periods(key, known => periods.next_step(known, seen, time, @is_same))
+  step else fail :conflict(key, time)
 }
 
 // Returns the periods of a key that has no timeline: one of absence if any snapshot covered it.

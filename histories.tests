@@ -120,3 +120,48 @@ test "a key that was covered but never listed has a period of absence, and isn't
   expect catalog.periods("tools/file") == [period(none, 1, 1)]
   expect catalog.periods("garden/hose") == [] and catalog.keys() == []
 }
+
+test "snapshots may share a time, and overlap where they agree" {
+  catalog = catalog_of([
+    department(1, "tools", [saw(500)]),
+    department(1, "garden", [hose(90)]),
+    full(1, [hose(90), saw(500)]),
+  ])
+
+  expect catalog.periods("tools/saw") == [period(saw(500), 1, 1)]
+  expect catalog.periods("garden/hose") == [period(hose(90), 1, 1)]
+}
+
+test "snapshots that disagree at one time are refused" {
+  (first, second) = each(
+    (department(2, "tools", [saw(500)]), full(2, [hose(90), saw(600)])),
+    (full(2, [saw(500)]), department(2, "tools", [])),
+    (full(2, [saw(500)]), spot_check(2, ["tools/saw"], [])),
+    (department(2, "tools", []), full(2, [saw(500)])),
+    (spot_check(2, ["tools/saw"], []), full(2, [saw(500)])),
+  )
+
+  var catalog = catalog_of([first])
+  expect catalog.add(second) fails :conflict("tools/saw", 2)
+  expect catalog == catalog_of([first])
+}
+
+test "a snapshot may list an item twice" {
+  catalog = catalog_of([full(1, [saw(500), saw(500)]), full(2, [saw(500), saw(500)])])
+  expect catalog.periods("tools/saw") == [period(saw(500), 1, 2)]
+}
+
+test "a repeat has to agree with the item that's kept, and not only with its twin" {
+  var catalog = Catalog.new(sku_of, is_within_a_cent)
+  catalog.add(full(1, [saw(500)]))
+  expect catalog.add(full(2, [saw(501), saw(502)])) fails :conflict("tools/saw", 2)
+  catalog.add(full(2, [saw(502), saw(501)]))
+  expect catalog.periods("tools/saw") == [period(saw(500), 1, 1), period(saw(502), 2, 2)]
+}
+
+test "a refusal says what's wrong" {
+  late: Refusal<Text, Int> = :out_of_order(4, 5)
+  conflict: Refusal<Text, Int> = :conflict("tools/saw", 2)
+  expect "{late}" == "the snapshot at 4 is older than the one at 5"
+  expect "{conflict}" == "tools/saw has two different states at 2"
+}

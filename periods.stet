@@ -8,6 +8,30 @@ pub data Period<Item: Owned, Time: Owned> { item: Item?, first_seen: Time, last_
 // unchanged item is never copied.
 pub type Step<Item: Owned> = extend | begin(Item?)
 
+// Whether a sighting agrees with the state that's kept. None stands for absence in both.
+pub fn agrees<Item: Owned>(kept: Item?, seen: read Item?, is_same: fn(Item, Item) -> Bool) -> Bool {
+  kept_item = kept else return seen is none
+  seen is some(item) and is_same(kept_item, item)
+}
+
+// Returns the step for a new sighting, or none if it conflicts with one at the same time.
+//
+// A sighting is compared with the period's first item and not its latest. Otherwise a test with a
+// tolerance would let small changes add up, until the kept item no longer stood for the later ones.
+pub fn next_step<Item: Owned + Copy, Time: Ordered + Owned>(
+  periods: [Period<Item, Time>],
+  seen: read Item?,
+  time: Time,
+  is_same: fn(Item, Item) -> Bool,
+) -> Step<Item>? {
+  if periods.last() is some(last) {
+    if agrees(last.item, seen, is_same) { return :extend }
+    if last.last_seen == time { return none }
+  }
+
+  :begin(seen)
+}
+
 pub fn take_step<Item: Owned, Time: Owned + Copy>(
   edit periods: List<Period<Item, Time>>,
   take step: Step<Item>,
