@@ -6,6 +6,7 @@ pub module
 import ./periods { Step }
 
 pub type Period<Item: Owned, Time: Owned> = periods.Period<Item, Time>
+pub type Reading<Item: Owned, Time: Owned> = periods.Reading<Item, Time>
 
 // The keys that a snapshot would have listed if they'd been there. It's a set of keys and not a
 // test of items, since a missing item can't be looked at. `matching` takes a named function, as in
@@ -145,6 +146,17 @@ pub fn History.keys(self) -> List<K> {
 // no snapshot has listed or covered it.
 pub fn History.periods(self, key: K) -> List<Period<Item, Time>> {
   @with_periods(key, known => copy known)
+}
+
+// Reads one key at any time, whether or not that's a snapshot's.
+pub fn History.at(self, key: K, time: Time) -> Reading<Item, Time> {
+  @with_periods(key, known => periods.reading_at(known, time))
+}
+
+// Reads each of `keys()`. It returns readings and not a list of items, since a list would make an
+// item whose state is unknown look removed.
+pub fn History.all_at(self, time: Time) -> Map<K, Reading<Item, Time>> {
+  Map.of(@keys(), key => (key, @at(key, time)))
 }
 
 // Calls `use` with a key's periods, without copying them.

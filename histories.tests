@@ -165,3 +165,34 @@ test "a refusal says what's wrong" {
   expect "{late}" == "the snapshot at 4 is older than the one at 5"
   expect "{conflict}" == "tools/saw has two different states at 2"
 }
+
+test "a key is known inside its periods, and unknown around them" {
+  catalog = catalog_of([full(2, [saw(500)]), full(4, [saw(500)]), full(6, []), full(8, [])])
+  listed = period(saw(500), 2, 4)
+  gone = period(none, 6, 8)
+  expect catalog.at("tools/saw", 1) == :unknown(before: none, after: listed)
+  expect catalog.at("tools/saw", each(2, 3, 4)) == :present(saw(500))
+  expect catalog.at("tools/saw", 5) == :unknown(before: listed, after: gone)
+  expect catalog.at("tools/saw", each(6, 7, 8)) == :absent
+  expect catalog.at("tools/saw", 9) == :unknown(before: gone, after: none)
+}
+
+test "a key that was never listed is absent only where it was covered" {
+  catalog = catalog_of([department(1, "garden", [])])
+  expect catalog.at("garden/hose", 1) == :absent
+  expect catalog.at("tools/saw", 1) == :unknown(before: none, after: none)
+}
+
+test "reading the whole catalog shows an item that wasn't covered as unknown" {
+  catalog = catalog_of([full(1, [saw(500), hose(90)]), department(2, "garden", [])])
+  readings = catalog.all_at(2)
+  expect readings.keys() == ["tools/saw", "garden/hose"]
+  expect readings["garden/hose"] == :absent
+  expect readings["tools/saw"] == :unknown(before: period(saw(500), 1, 1), after: none)
+}
+
+test "times may be as far apart as their type allows" {
+  (first, last) = (Int.min_value(), Int.max_value())
+  catalog = catalog_of([full(first, [saw(500)]), full(last, [saw(500)])])
+  expect catalog.at("tools/saw", each(first, 0, last)) == :present(saw(500))
+}

@@ -42,3 +42,23 @@ pub fn take_step<Item: Owned, Time: Owned + Copy>(
     :begin(item) => periods.push(Period { item, first_seen: time, last_seen: time })
   }
 }
+
+// What a history says about a key at some time. Inside a period, the key is present or absent.
+// Anywhere else it's unknown, and the periods on either side, if there are any, are all that's
+// known.
+pub type Reading<Item: Owned, Time: Owned> =
+  | present(Item)
+  | absent
+  | unknown(before: Period<Item, Time>?, after: Period<Item, Time>?)
+
+pub fn reading_at<Item: Owned + Copy, Time: Ordered + Owned + Copy>(
+  periods: [Period<Item, Time>],
+  time: Time,
+) -> Reading<Item, Time> {
+  ended = periods.partition_point(period => period.last_seen < time)
+  if periods.get(ended) is some(period) and period.first_seen <= time {
+    return if period.item is some(item) { :present(item) } else { :absent }
+  }
+
+  :unknown(before: periods.get(ended - 1), after: periods.get(ended))
+}
