@@ -3,10 +3,13 @@
 
 pub module
 
+import ./boundaries
 import ./periods { Step }
 
 pub type Period<Item: Owned, Time: Owned> = periods.Period<Item, Time>
 pub type Reading<Item: Owned, Time: Owned> = periods.Reading<Item, Time>
+pub type Boundary<Item: Owned, Time: Owned> = boundaries.Boundary<Item, Time>
+pub type Change<Item: Owned> = boundaries.Change<Item>
 
 // The keys that a snapshot would have listed if they'd been there. It's a set of keys and not a
 // test of items, since a missing item can't be looked at. `matching` takes a named function, as in
@@ -146,6 +149,11 @@ pub fn History.keys(self) -> List<K> {
 // no snapshot has listed or covered it.
 pub fn History.periods(self, key: K) -> List<Period<Item, Time>> {
   @with_periods(key, known => copy known)
+}
+
+// Returns a key's appearance, and then its changes, disappearances and returns, oldest first.
+pub fn History.boundaries(self, key: K) -> List<Boundary<Item, Time>> {
+  @with_periods(key, known => boundaries.boundaries_of(known))
 }
 
 // Reads one key at any time, whether or not that's a snapshot's.

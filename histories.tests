@@ -31,6 +31,14 @@ fn period(item: Product?, first_seen: Int, last_seen: Int) -> Period<Product, In
   Period { item, first_seen, last_seen }
 }
 
+fn boundary(
+  change: Change<Product>,
+  old_last_seen: Int?,
+  new_first_seen: Int,
+) -> Boundary<Product, Int> {
+  Boundary { change, old_last_seen, new_first_seen }
+}
+
 test "an empty history has no keys and no periods" {
   catalog = catalog_of([])
   expect catalog.keys() == [] and catalog.periods("tools/saw") == [] and catalog.latest is none
@@ -195,4 +203,35 @@ test "times may be as far apart as their type allows" {
   (first, last) = (Int.min_value(), Int.max_value())
   catalog = catalog_of([full(first, [saw(500)]), full(last, [saw(500)])])
   expect catalog.at("tools/saw", each(first, 0, last)) == :present(saw(500))
+}
+
+test "a boundary has the last sighting of the old state and the first of the new" {
+  catalog = catalog_of([
+    full(1, []),
+    full(2, []),
+    department(3, "garden", []),
+    full(4, [saw(500)]),
+    full(5, [saw(500)]),
+    department(6, "garden", []),
+    full(7, [saw(600)]),
+    full(9, []),
+    department(10, "tools", []),
+    full(12, [saw(700)]),
+  ])
+
+  expect catalog.boundaries("tools/saw") == [
+    boundary(:appeared(saw(500)), 2, 4),
+    boundary(:changed(saw(500), saw(600)), 5, 7),
+    boundary(:disappeared(saw(600)), 7, 9),
+    boundary(:returned(saw(600), saw(700)), 10, 12),
+  ]
+}
+
+test "an item that nothing covered before may have been there all along" {
+  catalog = catalog_of([department(1, "garden", []), full(2, [saw(500)])])
+  expect catalog.boundaries("tools/saw") == [boundary(:appeared(saw(500)), none, 2)]
+}
+
+test "a key that was never listed has no boundaries" {
+  expect catalog_of([full(1, []), full(2, [])]).boundaries("tools/saw") == []
 }
