@@ -67,6 +67,22 @@ pub type History<K: Key + Owned + Copy, Item: Owned + Copy, Time: Ordered + Key 
   pub readonly latest: Time?,
 }
 
+// Makes the history of some snapshots, which may be in any order. Those that share a time are added
+// in the order given. If they don't all fit in memory, use `History.new` and `add`.
+pub fn condense<K: Key + Owned + Copy, Item: Owned + Copy, Time: Ordered + Key + Owned + Copy>(
+  snapshots: [Snapshot<K, Item, Time>],
+  take key_of: fn(Item) -> K,
+  take is_same: fn(Item, Item) -> Bool,
+) -> History<K, Item, Time> fails Refusal<K, Time> {
+  // Sorting the snapshots themselves would copy every item.
+  var order = List.filled_by(snapshots.size, at => at)
+  order.sort_with((a, b) => snapshots[a].time < snapshots[b].time)
+
+  var history = History<K, Item, Time>.new(key_of, is_same)
+  for at in order { history.add(snapshots[at]) }
+  history
+}
+
 // Makes an empty history. `is_same(kept, new)` says whether a new sighting continues the period
 // that began with `kept`.
 pub fn History.new(

@@ -235,3 +235,14 @@ test "an item that nothing covered before may have been there all along" {
 test "a key that was never listed has no boundaries" {
   expect catalog_of([full(1, []), full(2, [])]).boundaries("tools/saw") == []
 }
+
+test "condense takes snapshots in any order" {
+  (a, b, c) = (full(1, [saw(500)]), department(2, "tools", []), full(3, [saw(500), hose(90)]))
+  expect condense(each([a, b, c], [c, b, a], [b, c, a]), sku_of, has_same_price)
+    == catalog_of([a, b, c])
+}
+
+test "condense refuses snapshots that conflict, however far apart they're given" {
+  snapshots = [full(2, [saw(500)]), full(1, []), full(2, [saw(600)])]
+  expect condense(snapshots, sku_of, has_same_price) fails :conflict("tools/saw", 2)
+}
