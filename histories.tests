@@ -246,3 +246,8 @@ test "condense refuses snapshots that conflict, however far apart they're given"
   snapshots = [full(2, [saw(500)]), full(1, []), full(2, [saw(600)])]
   expect condense(snapshots, sku_of, has_same_price) fails :conflict("tools/saw", 2)
 }
+
+test "a scope says which keys it covers" {
+  scope: Scope<Text> = each(:keys(Set.of(["tools/saw"])), :matching(is_in_department(_, "tools")))
+  expect scope.covers("tools/saw") and not scope.covers("garden/hose")
+}

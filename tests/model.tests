@@ -1,0 +1,217 @@
+// Compares the package with a slow model that keeps every sighting, and checks the spec's rules
+// directly. The model calls nothing in the package.
+import histories { Boundary, Change, History, Period, Snapshot }
+
+// With so few values, snapshots often share keys, prices and times.
+type Sku = Int where 0 <= it <= 3
+type Cents = Int where 0 <= it <= 3
+type Day = Int where 0 <= it <= 11
+
+data Product { sku: Int, cents: Int }
+
+// Only the first of these is an equivalence.
+type Sameness = same_price | within_a_cent | no_dearer | nothing_is_same
+
+type Portion = whole | named(List<Sku>) | from_sku(Sku)
+data Night { day: Day, prices: List<(Sku, Cents)>, portion: Portion }
+data Sighting { day: Int, product: Product? }
+
+type Catalog = History<Int, Product, Int>
+
+const skus: List<Int> = [0, 1, 2, 3]
+
+fn sku_of(product: Product) -> Int { product.sku }
+fn is_at_least(sku: Int, lowest: Int) -> Bool { sku >= lowest }
+
+fn is_same(kept: Product, new: Product, sameness: Sameness) -> Bool {
+  match sameness {
+    :same_price => kept.cents == new.cents
+    :within_a_cent => (kept.cents - new.cents).abs() <= 1
+    :no_dearer => new.cents <= kept.cents
+    :nothing_is_same => false
+  }
+}
+
+fn is_same_state(kept: Product?, new: Product?, sameness: Sameness) -> Bool {
+  if kept is some(a) and new is some(b) {
+    is_same(a, b, sameness)
+  } else {
+    kept is none and new is none
+  }
+}
+
+fn snapshot_of(night: Night) -> Snapshot<Int, Product, Int> {
+  Snapshot {
+    time: night.day,
+    items: night.prices.map(((sku, cents)) => Product { sku, cents }),
+    scope: match night.portion {
+      :whole => :everything
+      :named(names) => :keys(Set.of(names.map(sku => Int(sku))))
+      :from_sku(lowest) => :matching(is_at_least(_, lowest))
+    },
+  }
+}
+
+fn sightings_of(nights: [Night], sku: Int) -> List<Sighting> {
+  var sightings = List<Sighting>()
+  for night in nights {
+    for (listed, cents) in night.prices {
+      if listed == sku {
+        sightings.push(Sighting { day: night.day, product: Product { sku, cents } })
+      }
+    }
+
+    is_covered = match night.portion {
+      :whole => true
+      :named(names) => names.any(name => name == sku)
+      :from_sku(lowest) => sku >= lowest
+    }
+
+    if is_covered and night.prices.all(((listed, _)) => listed != sku) {
+      sightings.push(Sighting { day: night.day, product: none })
+    }
+  }
+
+  sightings
+}
+
+// Splits sightings into runs that are the same as their first.
+fn runs_of(sightings: [Sighting], sameness: Sameness) -> List<Period<Product, Int>> {
+  var runs = List<Period<Product, Int>>(), rest = sightings
+  while rest.first() is some(first) {
+    var size = 1
+    while size < rest.size and is_same_state(first.product, rest[size].product, sameness) {
+      size += 1
+    }
+
+    runs.push(Period { item: first.product, first_seen: first.day, last_seen: rest[size - 1].day })
+    rest = rest[size..]
+  }
+
+  runs
+}
+
+// Nights have a history if they're in order and no two runs would share a day.
+fn has_history(nights: [Night], sameness: Sameness) -> Bool {
+  if not nights.map(night => night.day).is_sorted() { return false }
+  for sku in skus {
+    runs = runs_of(sightings_of(nights, sku), sameness)
+    for at in 1..runs.size {
+      if runs[at - 1].last_seen == runs[at].first_seen { return false }
+    }
+  }
+
+  true
+}
+
+fn boundaries_of(runs: [Period<Product, Int>]) -> List<Boundary<Product, Int>> {
+  var boundaries = List<Boundary<Product, Int>>()
+  var last_product: Product? = none, was_present = false, old_last_seen: Int? = none
+  for run in runs {
+    change: Change<Product>? = match (last_product, run.item) {
+      (none, none) => none
+      (none, some(new)) => :appeared(new)
+      (some(kept), none) => :disappeared(kept)
+      (some(kept), some(new)) => if was_present {
+        :changed(kept, new)
+      } else {
+        :returned(kept, new)
+      }
+    }
+
+    if change is some(found) {
+      boundaries.push(Boundary { change: found, old_last_seen, new_first_seen: run.first_seen })
+    }
+
+    last_product = run.item else last_product
+    was_present = run.item is not none
+    old_last_seen = run.last_seen
+  }
+
+  boundaries
+}
+
+fn expect_agreement(catalog: Catalog, nights: [Night], sameness: Sameness) {
+  for sku in skus {
+    sightings = sightings_of(nights, sku)
+    runs = runs_of(sightings, sameness)
+    expect catalog.periods(sku) == runs
+    expect catalog.boundaries(sku) == boundaries_of(runs)
+    was_listed = sightings.any(sighting => sighting.product is not none)
+    expect catalog.keys().count(key => key == sku) == if was_listed { 1 } else { 0 }
+
+    for day in -1..=12 {
+      reading = catalog.at(sku, day)
+      expect catalog.all_at(day).get(sku) == if was_listed { some(reading) } else { none }
+      if runs.first_where(run => run.first_seen <= day <= run.last_seen) is some(run) {
+        expect reading == if run.item is some(product) { :present(product) } else { :absent }
+      } else {
+        before = copy runs.last_where(run => run.last_seen < day)
+        expect reading == :unknown(before, copy runs.first_where(run => run.first_seen > day))
+      }
+    }
+
+    // The spec's first rule, without the model's runs.
+    for sighting in sightings {
+      reading = catalog.at(sku, sighting.day)
+      if sighting.product is some(seen) {
+        expect reading is :present(kept) and (kept == seen or is_same(kept, seen, sameness))
+      } else {
+        expect reading == :absent
+      }
+    }
+  }
+}
+
+// Adds each night, and expects it to be refused exactly when the model has no history for it.
+fn add_and_compare(nights: [Night], sameness: Sameness) {
+  var catalog = Catalog.new(sku_of, is_same(_, _, sameness)), accepted = List<Night>()
+  for night in nights {
+    if has_history(accepted + [night], sameness) {
+      catalog.add(snapshot_of(night))
+      accepted.push(night)
+    } else {
+      before = catalog
+      expect catalog.add(snapshot_of(night)) fails _
+      expect catalog == before
+    }
+  }
+
+  expect_agreement(catalog, accepted, sameness)
+  latest_first = accepted.sorted_by(night => -night.day).map(snapshot_of)
+  expect histories.condense(latest_first, sku_of, is_same(_, _, sameness)) == catalog
+}
+
+test "nights in any order agree with the model" (nights: List<Night>, sameness: Sameness) {
+  add_and_compare(nights, sameness)
+}
+
+// Most nights above are refused. These are in order and list no key twice, so histories get long.
+test "orderly nights agree with the model" (nights: List<Night>, sameness: Sameness) {
+  var orderly = nights.sorted_by(night => night.day)
+  for edit night in orderly { night.prices = Map.of_pairs(night.prices).into_list() }
+  add_and_compare(orderly, sameness)
+}
+
+test "every short history of one product agrees with the model" {
+  sameness = each(Sameness.all)
+  days: List<Day> = each([1, 3, 5, 7], [1, 3, 3, 5])
+  choices: List<(List<(Sku, Cents)>, Portion)> = [
+    ([], :whole),
+    ([], :named([0])),
+    ([], :from_sku(1)),
+    ([(0, 0)], :whole),
+    ([(0, 1)], :named([])),
+    ([(0, 2)], :from_sku(0)),
+  ]
+
+  for number in 0..choices.size.pow(days.size) {
+    var nights = List<Night>()
+    for at, day in days {
+      (prices, portion) = choices[number / choices.size.pow(at) % choices.size]
+      nights.push(Night { day, prices, portion })
+    }
+
+    add_and_compare(nights, sameness)
+  }
+}
