@@ -3,6 +3,8 @@
 
 pub module
 
+part proofs/instance
+
 import ./boundaries
 import ./periods { Step }
 
@@ -66,6 +68,14 @@ pub type History<K: Key + Owned + Copy, Item: Owned + Copy, Time: Ordered + Key 
   // The time of the newest snapshot.
   pub readonly latest: Time?,
 }
+  claim every _, timeline in @timelines { periods.never_overlap(timeline) }
+  claim every _, timeline in @timelines { periods.are_joined(timeline, @is_same) }
+  claim every _, timeline in @timelines { periods.all_end_by(timeline, @latest) }
+  claim every later, past in @coverage {
+    @latest is some(latest)
+      and past.time <= latest
+      and every earlier in 0..later { @coverage[earlier].time <= past.time }
+  }
 
 // Makes the history of some snapshots, which may be in any order. Those that share a time are added
 // in the order given. If they don't all fit in memory, use `History.new` and `add`.
@@ -100,6 +110,15 @@ pub fn History.add(edit self, snapshot: Snapshot<K, Item, Time>) fails Refusal<K
 
   steps = @plan(snapshot)
   for key, step in steps {
+    invariant every other: K {
+      if steps.has(other) and not _rest.has(other) {
+        @timelines.get(other) is some(timeline)
+          and periods.is_after_step((old self).known(other), steps[other], time, timeline)
+      } else {
+        identical(@timelines.get(other), (old @timelines).get(other))
+      }
+    }
+
     edit timeline = @timelines.get_or_insert_by(key, () => absence<K, Item, Time>(@coverage, key))
     periods.take_step(edit timeline, step, time)
   }
@@ -111,6 +130,10 @@ pub fn History.add(edit self, snapshot: Snapshot<K, Item, Time>) fails Refusal<K
 // Works out what a snapshot does to each key, before anything is changed.
 fn History.plan(self, snapshot: Snapshot<K, Item, Time>) -> Map<K, Step<Item>>
     fails Refusal<K, Time> {
+  claim if succeeds and @is_up_to(snapshot.time) {
+    every key, step in result { periods.can_take(@known(key), step, snapshot.time, @is_same) }
+  }
+
   var steps = Map<K, Step<Item>>()
   for item in snapshot.items {
     key = @key_of(item)
@@ -140,6 +163,8 @@ fn History.plan(self, snapshot: Snapshot<K, Item, Time>) -> Map<K, Step<Item>>
 
 fn History.step_for(self, key: K, seen: read Item?, time: Time) -> Step<Item>
     fails Refusal<K, Time> {
+  claim if succeeds and @is_up_to(time) { periods.can_take(@known(key), result, time, @is_same) }
+
   step = @with_periods(key, known => periods.next_step(known, seen, time, @is_same))
   step else fail :conflict(key, time)
 }
@@ -149,6 +174,8 @@ fn absence<K: Key + Owned, Item: Owned, Time: Owned + Copy>(
   coverage: [Coverage<K, Time>],
   key: K,
 ) -> List<Period<Item, Time>> {
+  claim identical(result[..], absence_in<K, Item, Time>(coverage, key))
+
   first = coverage.first_where(past => past.scope.covers(key)) else return []
   last = coverage.last_where(past => past.scope.covers(key)) else return []
   [Period { item: none, first_seen: first.time, last_seen: last.time }]
@@ -194,4 +221,30 @@ fn History.with_periods<K, Item, Time, R: Owned>(
   } else {
     use(absence<K, Item, Time>(@coverage, key))
   }
+}
+
+// The claims are written in terms of these definitions, which are never compiled. They state their
+// conditions with `if` and not `proved require`, which every importer would have to prove again.
+
+// A key's periods.
+pub spec fn History.known(self, key: K) -> [Period<Item, Time>] {
+  if @timelines.get(key) is some(timeline) {
+    timeline
+  } else {
+    absence_in<K, Item, Time>(@coverage, key)
+  }
+}
+
+spec fn absence_in<K: Key + Owned, Item: Owned, Time: Owned + Copy>(
+  coverage: [Coverage<K, Time>],
+  key: K,
+) -> [Period<Item, Time>] {
+  first = coverage.find_where(past => past.scope.covers(key)) else return []
+  last = coverage.find_last_where(past => past.scope.covers(key)) else return []
+  [Period { item: none, first_seen: coverage[first].time, last_seen: coverage[last].time }]
+}
+
+// Whether no snapshot so far is later than a time.
+spec fn History.is_up_to(self, time: Time) -> Bool {
+  if @latest is some(latest) { latest <= time } else { true }
 }

@@ -10,6 +10,8 @@ pub type Step<Item: Owned> = extend | begin(Item?)
 
 // Whether a sighting agrees with the state that's kept. None stands for absence in both.
 pub fn agrees<Item: Owned>(kept: Item?, seen: read Item?, is_same: fn(Item, Item) -> Bool) -> Bool {
+  claim result == is_same_state(kept, seen, is_same)
+
   kept_item = kept else return seen is none
   seen is some(item) and is_same(kept_item, item)
 }
@@ -37,6 +39,8 @@ pub fn take_step<Item: Owned, Time: Owned + Copy>(
   take step: Step<Item>,
   time: Time,
 ) {
+  claim is_after_step(old periods, old step, time, periods)
+
   match take step {
     :extend => periods[periods.size - 1].last_seen = time
     :begin(item) => periods.push(Period { item, first_seen: time, last_seen: time })
@@ -61,4 +65,72 @@ pub fn reading_at<Item: Owned + Copy, Time: Ordered + Owned + Copy>(
   }
 
   :unknown(before: periods.get(ended - 1), after: periods.get(ended))
+}
+
+// The claims are written in terms of these definitions, which are never compiled.
+
+// No period ends before it begins, and each begins after all the earlier ones have ended.
+pub spec fn never_overlap<Item: Owned, Time: Ordered + Owned>(
+  periods: [Period<Item, Time>],
+) -> Bool {
+  every later in 0..periods.size {
+    periods[later].first_seen <= periods[later].last_seen
+      and every earlier in 0..later { periods[earlier].last_seen < periods[later].first_seen }
+  }
+}
+
+// No two neighbors are the same.
+pub spec fn are_joined<Item: Owned, Time: Owned>(
+  periods: [Period<Item, Time>],
+  is_same: fn(Item, Item) -> Bool,
+) -> Bool {
+  every at in 1..periods.size {
+    not is_same_state(periods[at - 1].item, periods[at].item, is_same)
+  }
+}
+
+pub spec fn is_same_state<Item: Owned>(
+  kept: Item?,
+  seen: Item?,
+  is_same: fn(Item, Item) -> Bool,
+) -> Bool {
+  if kept is some(a) and seen is some(b) { is_same(a, b) } else { kept is none and seen is none }
+}
+
+// Whether a step keeps the periods apart and joined.
+pub spec fn can_take<Item: Owned, Time: Ordered + Owned>(
+  periods: [Period<Item, Time>],
+  step: Step<Item>,
+  time: Time,
+  is_same: fn(Item, Item) -> Bool,
+) -> Bool {
+  last = periods.last() else return step is :begin(_)
+  match step {
+    :extend => last.last_seen <= time
+    :begin(item) => last.last_seen < time and not is_same_state(last.item, item, is_same)
+  }
+}
+
+pub spec fn is_after_step<Item: Owned, Time: Owned>(
+  before: [Period<Item, Time>],
+  step: Step<Item>,
+  time: Time,
+  after: [Period<Item, Time>],
+) -> Bool {
+  match step {
+    :extend => before.last() is some(last)
+      and identical(
+        after,
+        before[..before.size - 1]
+          + [Period { item: last.item, first_seen: last.first_seen, last_seen: time }],
+      )
+    :begin(item) => identical(after, before + [Period { item, first_seen: time, last_seen: time }])
+  }
+}
+
+pub spec fn all_end_by<Item: Owned, Time: Ordered + Owned>(
+  periods: [Period<Item, Time>],
+  latest: Time?,
+) -> Bool {
+  every period in periods { latest is some(time) and period.last_seen <= time }
 }
