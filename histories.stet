@@ -15,7 +15,7 @@ pub type Change<Item: Owned> = boundaries.Change<Item>
 
 // The keys that a snapshot would have listed if they'd been there. It's a set of keys and not a
 // test of items, since a missing item can't be looked at. `matching` takes a named function, as in
-// `:matching(is_in_department(_, "tools"))`.
+// `:matching(is_in_department(_, "tools/"))`.
 pub type Scope<K: Key + Owned> = everything | keys(Set<K>) | matching(fn(K) -> Bool)
 
 pub fn Scope.covers(self, key: K) -> Bool {
@@ -105,6 +105,17 @@ pub fn History.new(
 // Adds the next snapshot. It may have the same time as the last one, and may list a key twice, as
 // long as each key has one state at that time. If it's refused, the history is left as it was.
 pub fn History.add(edit self, snapshot: Snapshot<K, Item, Time>) fails Refusal<K, Time> {
+  claim if fails { identical(self, old self) }
+  claim identical(@key_of, old @key_of) and identical(@is_same, old @is_same)
+  claim if succeeds { @latest == snapshot.time and @reproduces(snapshot) }
+  claim every key: K {
+    if not snapshot.scope.covers(key) and not lists(snapshot.items, key, @key_of) {
+      identical(@known(key), (old self).known(key))
+    }
+  }
+
+  claim every key: K { periods.only_grew((old self).known(key), @known(key)) }
+
   time = snapshot.time
   if @latest is some(latest) and time < latest { fail :out_of_order(time, latest) }
 
@@ -134,8 +145,37 @@ fn History.plan(self, snapshot: Snapshot<K, Item, Time>) -> Map<K, Step<Item>>
     every key, step in result { periods.can_take(@known(key), step, snapshot.time, @is_same) }
   }
 
+  claim if succeeds {
+    every item in snapshot.items {
+      result.get(@key_of(item)) is some(step)
+        and periods.stands_for(periods.state_after(@known(@key_of(item)), step), item, @is_same)
+    }
+  }
+
+  claim if succeeds {
+    every key, step in result {
+      lists(snapshot.items, key, @key_of)
+        or (snapshot.scope.covers(key) and periods.state_after(@known(key), step) is none)
+    }
+  }
+
+  claim if succeeds {
+    every key: K {
+      if snapshot.scope.covers(key) and (snapshot.scope is :keys(_) or @timelines.has(key)) {
+        result.has(key)
+      }
+    }
+  }
+
   var steps = Map<K, Step<Item>>()
-  for item in snapshot.items {
+  for at, item in snapshot.items {
+    invariant every done in snapshot.items[..at] {
+      steps.get(@key_of(done)) is some(step)
+        and periods.stands_for(periods.state_after(@known(@key_of(done)), step), done, @is_same)
+    }
+
+    invariant every key, _ in steps { lists(snapshot.items[..at], key, @key_of) }
+
     key = @key_of(item)
     step = @step_for(key, item, snapshot.time)
     if steps.get(key) is some(first) {
@@ -164,6 +204,15 @@ fn History.plan(self, snapshot: Snapshot<K, Item, Time>) -> Map<K, Step<Item>>
 fn History.step_for(self, key: K, seen: read Item?, time: Time) -> Step<Item>
     fails Refusal<K, Time> {
   claim if succeeds and @is_up_to(time) { periods.can_take(@known(key), result, time, @is_same) }
+  claim if succeeds {
+    match result {
+      :extend =>
+        @known(key).last() is some(last) and periods.is_same_state(last.item, seen, @is_same)
+      :begin(item) => identical(item, seen)
+    }
+  }
+
+  claim if fails { @latest == time or not @is_up_to(time) }
 
   step = @with_periods(key, known => periods.next_step(known, seen, time, @is_same))
   step else fail :conflict(key, time)
@@ -191,6 +240,8 @@ pub fn History.keys(self) -> List<K> {
 // Returns a key's periods, oldest first, including those in which it was absent. There are none if
 // no snapshot has listed or covered it.
 pub fn History.periods(self, key: K) -> List<Period<Item, Time>> {
+  claim identical(result[..], @known(key))
+
   @with_periods(key, known => copy known)
 }
 
@@ -201,6 +252,13 @@ pub fn History.boundaries(self, key: K) -> List<Boundary<Item, Time>> {
 
 // Reads one key at any time, whether or not that's a snapshot's.
 pub fn History.at(self, key: K, time: Time) -> Reading<Item, Time> {
+  claim every period in @known(key) {
+    if periods.spans(period, time) { periods.shows(result, period.item) }
+  }
+
+  claim (result is :unknown(_, _))
+    == every period in @known(key) { not periods.spans(period, time) }
+
   @with_periods(key, known => periods.reading_at(known, time))
 }
 
@@ -247,4 +305,27 @@ spec fn absence_in<K: Key + Owned, Item: Owned, Time: Owned + Copy>(
 // Whether no snapshot so far is later than a time.
 spec fn History.is_up_to(self, time: Time) -> Bool {
   if @latest is some(latest) { latest <= time } else { true }
+}
+
+// Whether the history holds each item that a snapshot listed, and the absence of each other key in
+// its scope.
+pub spec fn History.reproduces(self, snapshot: Snapshot<K, Item, Time>) -> Bool {
+  (every item in snapshot.items {
+    any period in @known(@key_of(item)) {
+      periods.spans(period, snapshot.time) and periods.stands_for(period.item, item, @is_same)
+    }
+  })
+    and every key: K {
+      if snapshot.scope.covers(key) and not lists(snapshot.items, key, @key_of) {
+        any period in @known(key) { periods.spans(period, snapshot.time) and period.item is none }
+      }
+    }
+}
+
+pub spec fn lists<K: Key + Owned, Item: Owned>(
+  items: [Item],
+  key: K,
+  key_of: fn(Item) -> K,
+) -> Bool {
+  any item in items { key_of(item) == key }
 }

@@ -59,6 +59,16 @@ pub fn reading_at<Item: Owned + Copy, Time: Ordered + Owned + Copy>(
   periods: [Period<Item, Time>],
   time: Time,
 ) -> Reading<Item, Time> {
+  claim if never_overlap(periods) {
+    every period in periods {
+      if spans(period, time) { shows(result, period.item) }
+    }
+  }
+
+  claim if never_overlap(periods) {
+    (result is :unknown(_, _)) == every period in periods { not spans(period, time) }
+  }
+
   ended = periods.partition_point(period => period.last_seen < time)
   if periods.get(ended) is some(period) and period.first_seen <= time {
     return if period.item is some(item) { :present(item) } else { :absent }
@@ -133,4 +143,51 @@ pub spec fn all_end_by<Item: Owned, Time: Ordered + Owned>(
   latest: Time?,
 ) -> Bool {
   every period in periods { latest is some(time) and period.last_seen <= time }
+}
+
+pub spec fn spans<Item: Owned, Time: Ordered + Owned>(
+  period: Period<Item, Time>,
+  time: Time,
+) -> Bool {
+  period.first_seen <= time <= period.last_seen
+}
+
+pub spec fn shows<Item: Owned, Time: Owned>(reading: Reading<Item, Time>, state: Item?) -> Bool {
+  if state is some(item) {
+    reading is :present(shown) and identical(shown, item)
+  } else {
+    reading is :absent
+  }
+}
+
+// Whether a kept state gives back an item. The test may say that an item differs from itself, as
+// `==` does of a NaN.
+pub spec fn stands_for<Item: Owned>(
+  kept: Item?,
+  item: Item,
+  is_same: fn(Item, Item) -> Bool,
+) -> Bool {
+  kept is some(kept_item) and (identical(kept_item, item) or is_same(kept_item, item))
+}
+
+pub spec fn state_after<Item: Owned, Time: Owned>(
+  periods: [Period<Item, Time>],
+  step: Step<Item>,
+) -> Item? {
+  match step {
+    :extend => periods.last()?.item
+    :begin(item) => item
+  }
+}
+
+// Whether every period is still there, and at most ends later.
+pub spec fn only_grew<Item: Owned, Time: Ordered + Owned>(
+  before: [Period<Item, Time>],
+  after: [Period<Item, Time>],
+) -> Bool {
+  after.size >= before.size and every at, period in before {
+    identical(after[at].item, period.item)
+      and after[at].first_seen == period.first_seen
+      and after[at].last_seen >= period.last_seen
+  }
 }

@@ -9,7 +9,7 @@ fn sku_of(product: Product) -> Text { product.sku }
 // The number of views changes every night, and isn't worth a new period.
 fn has_same_price(kept: Product, new: Product) -> Bool { kept.dollars == new.dollars }
 
-fn is_in_department(sku: Text, department: Str) -> Bool { sku.starts_with("{department}/") }
+fn is_in_department(sku: Text, prefix: Str) -> Bool { sku.starts_with(prefix) }
 
 fn march(day: Int) -> Date { Date.of(2026, 3, day) else panic("March has that day") }
 fn saw(dollars: Int, views: Int) -> Product { Product { sku: "tools/saw", dollars, views } }
@@ -21,7 +21,7 @@ fn saved_catalogs() -> List<Snapshot<Text, Product, Date>> {
     Snapshot { time: march(2), items: [saw(20, 9), hose(15, 1)], scope: :everything },
 
     // Only the garden department was saved that night, so it says nothing about the saw.
-    Snapshot { time: march(3), items: [], scope: :matching(is_in_department(_, "garden")) },
+    Snapshot { time: march(3), items: [], scope: :matching(is_in_department(_, "garden/")) },
     Snapshot { time: march(4), items: [saw(24, 12)], scope: :everything },
     Snapshot { time: march(5), items: [saw(24, 20), hose(12, 3)], scope: :everything },
   ]
