@@ -84,12 +84,38 @@ pub fn condense<K: Key + Owned + Copy, Item: Owned + Copy, Time: Ordered + Key +
   take key_of: fn(Item) -> K,
   take is_same: fn(Item, Item) -> Bool,
 ) -> History<K, Item, Time> fails Refusal<K, Time> {
+  claim if succeeds {
+    identical(result.key_of, old key_of) and identical(result.is_same, old is_same)
+  }
+
+  claim if succeeds {
+    every snapshot in snapshots { result.reproduces(snapshot) }
+  }
+
+  claim if succeeds { result.rests_on(snapshots) }
+  spec has_no_ties = snapshots.all_distinct(snapshot => snapshot.time)
+    and every snapshot in snapshots { has_distinct_keys(snapshot.items, old key_of) }
+
+  claim if has_no_ties { succeeds }
+
   // Sorting the snapshots themselves would copy every item.
   var order = List.filled_by(snapshots.size, at => at)
   order.sort_with((a, b) => snapshots[a].time < snapshots[b].time)
 
   var history = History<K, Item, Time>.new(key_of, is_same)
-  for at in order { history.add(snapshots[at]) }
+  for done, at in order {
+    invariant identical(history.key_of, old key_of) and identical(history.is_same, old is_same)
+    invariant every added in order[..done] { history.reproduces(snapshots[added]) }
+    invariant history.rests_on(snapshots)
+    invariant if done == 0 {
+      history.latest is none
+    } else {
+      history.latest == snapshots[order[done - 1]].time
+    }
+
+    history.add(snapshots[at])
+  }
+
   history
 }
 
@@ -105,6 +131,10 @@ pub fn History.new(
 // Adds the next snapshot. It may have the same time as the last one, and may list a key twice, as
 // long as each key has one state at that time. If it's refused, the history is left as it was.
 pub fn History.add(edit self, snapshot: Snapshot<K, Item, Time>) fails Refusal<K, Time> {
+  claim if (old self).is_before(snapshot.time) and has_distinct_keys(snapshot.items, @key_of) {
+    succeeds
+  }
+
   claim if fails { identical(self, old self) }
   claim identical(@key_of, old @key_of) and identical(@is_same, old @is_same)
   claim if succeeds { @latest == snapshot.time and @reproduces(snapshot) }
@@ -115,6 +145,15 @@ pub fn History.add(edit self, snapshot: Snapshot<K, Item, Time>) fails Refusal<K
   }
 
   claim every key: K { periods.only_grew((old self).known(key), @known(key)) }
+
+  // A period only begins or ends at this time if the snapshot saw its state.
+  claim every key: K {
+    every at, period in @known(key) {
+      (at < (old self).known(key).size or period.first_seen == snapshot.time)
+        and ((period.last_seen == snapshot.time and @was_seen(snapshot, key, period.item))
+          or ((old self).known(key).get(at) is some(before) and identical(period, before)))
+    }
+  }
 
   time = snapshot.time
   if @latest is some(latest) and time < latest { fail :out_of_order(time, latest) }
@@ -141,6 +180,7 @@ pub fn History.add(edit self, snapshot: Snapshot<K, Item, Time>) fails Refusal<K
 // Works out what a snapshot does to each key, before anything is changed.
 fn History.plan(self, snapshot: Snapshot<K, Item, Time>) -> Map<K, Step<Item>>
     fails Refusal<K, Time> {
+  claim if @is_before(snapshot.time) and has_distinct_keys(snapshot.items, @key_of) { succeeds }
   claim if succeeds and @is_up_to(snapshot.time) {
     every key, step in result { periods.can_take(@known(key), step, snapshot.time, @is_same) }
   }
@@ -212,7 +252,7 @@ fn History.step_for(self, key: K, seen: read Item?, time: Time) -> Step<Item>
     }
   }
 
-  claim if fails { @latest == time or not @is_up_to(time) }
+  claim if @is_before(time) { succeeds }
 
   step = @with_periods(key, known => periods.next_step(known, seen, time, @is_same))
   step else fail :conflict(key, time)
@@ -328,4 +368,48 @@ pub spec fn lists<K: Key + Owned, Item: Owned>(
   key_of: fn(Item) -> K,
 ) -> Bool {
   any item in items { key_of(item) == key }
+}
+
+// Whether every snapshot so far is earlier than a time.
+pub spec fn History.is_before(self, time: Time) -> Bool {
+  if @latest is some(latest) { latest < time } else { true }
+}
+
+pub spec fn has_distinct_keys<K: Key + Owned, Item: Owned>(
+  items: [Item],
+  key_of: fn(Item) -> K,
+) -> Bool {
+  every later in 0..items.size {
+    every earlier in 0..later { key_of(items[earlier]) != key_of(items[later]) }
+  }
+}
+
+// Whether a snapshot saw a key in some state. Absence is only seen inside its scope.
+pub spec fn History.was_seen(
+  self,
+  snapshot: Snapshot<K, Item, Time>,
+  key: K,
+  state: Item?,
+) -> Bool {
+  if state is none {
+    return snapshot.scope.covers(key) and not lists(snapshot.items, key, @key_of)
+  }
+
+  any item in snapshot.items {
+    @key_of(item) == key and periods.stands_for(state, item, @is_same)
+  }
+}
+
+// Whether every period begins and ends at one of these snapshots, which saw its state.
+pub spec fn History.rests_on(self, snapshots: [Snapshot<K, Item, Time>]) -> Bool {
+  every key: K {
+    every period in @known(key) {
+      (any first in snapshots {
+        first.time == period.first_seen and @was_seen(first, key, period.item)
+      })
+        and any last in snapshots {
+          last.time == period.last_seen and @was_seen(last, key, period.item)
+        }
+    }
+  }
 }
