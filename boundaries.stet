@@ -20,8 +20,12 @@ pub data Boundary<Item: Owned, Time: Owned> {
 pub fn boundaries_of<Item: Owned + Copy, Time: Owned + Copy>(
   periods: [Period<Item, Time>],
 ) -> List<Boundary<Item, Time>> {
+  claim if absences_are_joined(periods) { are_times_of(result, periods) }
+
   var boundaries = List<Boundary<Item, Time>>()
   for at, period in periods {
+    invariant if absences_are_joined(periods) { are_times_of(boundaries, periods[..at]) }
+
     change = change_into(periods, at) else continue
     old_last_seen = periods.get(at - 1)?.last_seen
     boundaries.push(Boundary { change, old_last_seen, new_first_seen: period.first_seen })
@@ -43,5 +47,24 @@ fn change_into<Item: Owned + Copy, Time: Owned>(
     :returned(before, after)
   } else {
     :appeared(after)
+  }
+}
+
+spec fn absences_are_joined<Item: Owned, Time: Owned>(periods: [Period<Item, Time>]) -> Bool {
+  every at in 1..periods.size {
+    periods[at - 1].item is not none or periods[at].item is not none
+  }
+}
+
+// Whether each period but an opening absence has a boundary, from the end of the period before it
+// to its own start.
+pub spec fn are_times_of<Item: Owned, Time: Owned>(
+  boundaries: [Boundary<Item, Time>],
+  periods: [Period<Item, Time>],
+) -> Bool {
+  skipped = if periods.first() is some(first) and first.item is none { 1 } else { 0 }
+  boundaries.size == periods.size - skipped and every at, boundary in boundaries {
+    identical(boundary.old_last_seen, periods.get(at + skipped - 1)?.last_seen)
+      and identical(boundary.new_first_seen, periods[at + skipped].first_seen)
   }
 }

@@ -281,12 +281,15 @@ pub fn History.keys(self) -> List<K> {
 // no snapshot has listed or covered it.
 pub fn History.periods(self, key: K) -> List<Period<Item, Time>> {
   claim identical(result[..], @known(key))
+  claim periods.never_overlap(result) and periods.are_joined(result, @is_same)
 
   @with_periods(key, known => copy known)
 }
 
 // Returns a key's appearance, and then its changes, disappearances and returns, oldest first.
 pub fn History.boundaries(self, key: K) -> List<Boundary<Item, Time>> {
+  claim boundaries.are_times_of(result, @known(key))
+
   @with_periods(key, known => boundaries.boundaries_of(known))
 }
 
