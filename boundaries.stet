@@ -24,8 +24,6 @@ pub fn boundaries_of<Item: Owned + Copy, Time: Owned + Copy>(
 
   var boundaries = List<Boundary<Item, Time>>()
   for at, period in periods {
-    invariant if absences_are_joined(periods) { are_times_of(boundaries, periods[..at]) }
-
     change = change_into(periods, at) else continue
     old_last_seen = periods.get(at - 1)?.last_seen
     boundaries.push(Boundary { change, old_last_seen, new_first_seen: period.first_seen })

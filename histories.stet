@@ -93,6 +93,8 @@ pub fn condense<K: Key + Owned + Copy, Item: Owned + Copy, Time: Ordered + Key +
   }
 
   claim if succeeds { result.rests_on(snapshots) }
+
+  // Only a shared time or a repeated key can be refused.
   spec has_no_ties = snapshots.all_distinct(snapshot => snapshot.time)
     and every snapshot in snapshots { has_distinct_keys(snapshot.items, old key_of) }
 
@@ -104,9 +106,7 @@ pub fn condense<K: Key + Owned + Copy, Item: Owned + Copy, Time: Ordered + Key +
 
   var history = History<K, Item, Time>.new(key_of, is_same)
   for done, at in order {
-    invariant identical(history.key_of, old key_of) and identical(history.is_same, old is_same)
     invariant every added in order[..done] { history.reproduces(snapshots[added]) }
-    invariant history.rests_on(snapshots)
     invariant if done == 0 {
       history.latest is none
     } else {
@@ -131,6 +131,7 @@ pub fn History.new(
 // Adds the next snapshot. It may have the same time as the last one, and may list a key twice, as
 // long as each key has one state at that time. If it's refused, the history is left as it was.
 pub fn History.add(edit self, snapshot: Snapshot<K, Item, Time>) fails Refusal<K, Time> {
+  // Only an old time or a repeated key can be refused.
   claim if (old self).is_before(snapshot.time) and has_distinct_keys(snapshot.items, @key_of) {
     succeeds
   }
@@ -138,12 +139,15 @@ pub fn History.add(edit self, snapshot: Snapshot<K, Item, Time>) fails Refusal<K
   claim if fails { identical(self, old self) }
   claim identical(@key_of, old @key_of) and identical(@is_same, old @is_same)
   claim if succeeds { @latest == snapshot.time and @reproduces(snapshot) }
+
+  // A key that's outside the scope and isn't listed is left alone.
   claim every key: K {
     if not snapshot.scope.covers(key) and not lists(snapshot.items, key, @key_of) {
       identical(@known(key), (old self).known(key))
     }
   }
 
+  // Whatever an earlier snapshot showed can still be read.
   claim every key: K { periods.only_grew((old self).known(key), @known(key)) }
 
   // A period only begins or ends at this time if the snapshot saw its state.
