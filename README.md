@@ -65,12 +65,13 @@ A history holds one item for each period, and not one for each sighting. `add` l
 
 ## What's proved
 - Reading at a snapshot's time gives each item that it listed, or one that your test calls the same. It gives `:absent` for every other key in its scope. Later snapshots don't change that.
+- A scope covers all keys, those in its set, or those that its function accepts, and no others.
 - A snapshot leaves alone every key that's outside its scope and isn't listed.
 - Every period begins and ends at a snapshot that saw its state. For an absence, that's one that covered the key and didn't list it.
 - One key's periods never overlap, and no two neighbors are the same by your test.
 - Each period, apart from an absence that comes first, has one boundary. It carries the end of the period before and the start of this one.
 - Snapshots at different times that repeat no key are accepted: by `condense` in any order, and by `add` in order of time. A refused snapshot changes nothing.
 
-The proofs are checked with Ints for keys, items and times, for any key, sameness and scope functions that return. They take `Scope.covers` as the meaning of a scope.
+The proofs are checked with Ints for keys, items and times, for any key, sameness and scope functions that return.
 
-The rest is only tested, by examples and against a plain model in tests/model.tests: `Scope.covers`, the kind of each change and its items, `keys`, `all_at`, the periods inside an `:unknown`, and which ties and repeats are refused.
+The rest is only tested, by examples and against a plain model in tests/model.tests: the kind of each change and its items, `keys`, `all_at`, the periods inside an `:unknown`, and which ties and repeats are refused.

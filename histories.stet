@@ -19,6 +19,8 @@ pub type Change<Item: Owned> = boundaries.Change<Item>
 pub type Scope<K: Key + Owned> = everything | keys(Set<K>) | matching(fn(K) -> Bool)
 
 pub fn Scope.covers(self, key: K) -> Bool {
+  claim result == @includes(key)
+
   match self {
     :everything => true
     :keys(keys) => keys.has(key)
@@ -142,7 +144,7 @@ pub fn History.add(edit self, snapshot: Snapshot<K, Item, Time>) fails Refusal<K
 
   // A key that's outside the scope and isn't listed is left alone.
   claim every key: K {
-    if not snapshot.scope.covers(key) and not lists(snapshot.items, key, @key_of) {
+    if not snapshot.scope.includes(key) and not lists(snapshot.items, key, @key_of) {
       identical(@known(key), (old self).known(key))
     }
   }
@@ -199,13 +201,13 @@ fn History.plan(self, snapshot: Snapshot<K, Item, Time>) -> Map<K, Step<Item>>
   claim if succeeds {
     every key, step in result {
       lists(snapshot.items, key, @key_of)
-        or (snapshot.scope.covers(key) and periods.state_after(@known(key), step) is none)
+        or (snapshot.scope.includes(key) and periods.state_after(@known(key), step) is none)
     }
   }
 
   claim if succeeds {
     every key: K {
-      if snapshot.scope.covers(key) and (snapshot.scope is :keys(_) or @timelines.has(key)) {
+      if snapshot.scope.includes(key) and (snapshot.scope is :keys(_) or @timelines.has(key)) {
         result.has(key)
       }
     }
@@ -331,6 +333,14 @@ fn History.with_periods<K, Item, Time, R: Owned>(
 // The claims are written in terms of these definitions, which are never compiled. They state their
 // conditions with `if` and not `proved require`, which every importer would have to prove again.
 
+// What a scope means. It's kept apart from `covers`, so that one slip can't change both the code
+// and its claims.
+pub spec fn Scope.includes(self, key: K) -> Bool {
+  self is :everything
+    or (self is :keys(keys) and keys.has(key))
+    or (self is :matching(matches) and matches(key))
+}
+
 // A key's periods.
 pub spec fn History.known(self, key: K) -> [Period<Item, Time>] {
   if @timelines.get(key) is some(timeline) {
@@ -344,8 +354,8 @@ spec fn absence_in<K: Key + Owned, Item: Owned, Time: Owned + Copy>(
   coverage: [Coverage<K, Time>],
   key: K,
 ) -> [Period<Item, Time>] {
-  first = coverage.find_where(past => past.scope.covers(key)) else return []
-  last = coverage.find_last_where(past => past.scope.covers(key)) else return []
+  first = coverage.find_where(past => past.scope.includes(key)) else return []
+  last = coverage.find_last_where(past => past.scope.includes(key)) else return []
   [Period { item: none, first_seen: coverage[first].time, last_seen: coverage[last].time }]
 }
 
@@ -363,7 +373,7 @@ pub spec fn History.reproduces(self, snapshot: Snapshot<K, Item, Time>) -> Bool 
     }
   })
     and every key: K {
-      if snapshot.scope.covers(key) and not lists(snapshot.items, key, @key_of) {
+      if snapshot.scope.includes(key) and not lists(snapshot.items, key, @key_of) {
         any period in @known(key) { periods.spans(period, snapshot.time) and period.item is none }
       }
     }
@@ -399,7 +409,7 @@ pub spec fn History.was_seen(
   state: Item?,
 ) -> Bool {
   if state is none {
-    return snapshot.scope.covers(key) and not lists(snapshot.items, key, @key_of)
+    return snapshot.scope.includes(key) and not lists(snapshot.items, key, @key_of)
   }
 
   any item in snapshot.items {
