@@ -21,6 +21,7 @@ pub fn boundaries_of<Item: Owned + Copy, Time: Owned + Copy>(
   periods: [Period<Item, Time>],
 ) -> List<Boundary<Item, Time>> {
   claim if absences_are_joined(periods) { are_times_of(result, periods) }
+  claim if absences_are_joined(periods) { are_changes_of(result, periods) }
 
   var boundaries = List<Boundary<Item, Time>>()
   for at, period in periods {
@@ -36,6 +37,10 @@ fn change_into<Item: Owned + Copy, Time: Owned>(
   periods: [Period<Item, Time>],
   at: Size,
 ) -> Change<Item>? {
+  claim if absences_are_joined(periods) and result is some(change) {
+    leads_into(change, periods, at)
+  }
+
   previous = periods.get(at - 1)?.item
   after = periods[at].item else return :disappeared(try previous)
   if previous is some(before) { return :changed(before, after) }
@@ -47,6 +52,8 @@ fn change_into<Item: Owned + Copy, Time: Owned>(
     :appeared(after)
   }
 }
+
+// The claims are written in terms of these definitions, which are never compiled.
 
 spec fn absences_are_joined<Item: Owned, Time: Owned>(periods: [Period<Item, Time>]) -> Bool {
   every at in 1..periods.size {
@@ -60,9 +67,56 @@ pub spec fn are_times_of<Item: Owned, Time: Owned>(
   boundaries: [Boundary<Item, Time>],
   periods: [Period<Item, Time>],
 ) -> Bool {
-  skipped = if periods.first() is some(first) and first.item is none { 1 } else { 0 }
+  skipped = opening_absences(periods)
   boundaries.size == periods.size - skipped and every at, boundary in boundaries {
     identical(boundary.old_last_seen, periods.get(at + skipped - 1)?.last_seen)
       and identical(boundary.new_first_seen, periods[at + skipped].first_seen)
   }
+}
+
+// Whether each of those boundaries is of the right kind, and holds the right items.
+pub spec fn are_changes_of<Item: Owned, Time: Owned>(
+  boundaries: [Boundary<Item, Time>],
+  periods: [Period<Item, Time>],
+) -> Bool {
+  skipped = opening_absences(periods)
+  boundaries.size == periods.size - skipped
+    and every at, boundary in boundaries { leads_into(boundary.change, periods, at + skipped) }
+}
+
+spec fn opening_absences<Item: Owned, Time: Owned>(periods: [Period<Item, Time>]) -> Int {
+  if periods.first() is some(first) and first.item is none { 1 } else { 0 }
+}
+
+// Whether a change describes how the period at some position began. Only a key's first item
+// appears, and a return names the last item that it had, however far back that is.
+spec fn leads_into<Item: Owned, Time: Owned>(
+  change: Change<Item>,
+  periods: [Period<Item, Time>],
+  at: Int,
+) -> Bool {
+  match change {
+    :appeared(item) => is_absent_in(periods, 0, at) and holds(periods, at, item)
+    :changed(before, after) => holds(periods, at - 1, before) and holds(periods, at, after)
+    :disappeared(item) => holds(periods, at - 1, item) and is_absent_in(periods, at, at + 1)
+    :returned(before, after) => holds(periods, at, after) and any last in 0..at - 1 {
+      holds(periods, last, before) and is_absent_in(periods, last + 1, at)
+    }
+  }
+}
+
+spec fn holds<Item: Owned, Time: Owned>(
+  periods: [Period<Item, Time>],
+  at: Int,
+  item: Item,
+) -> Bool {
+  periods.get(at)?.item is some(kept) and identical(kept, item)
+}
+
+spec fn is_absent_in<Item: Owned, Time: Owned>(
+  periods: [Period<Item, Time>],
+  from: Int,
+  to: Int,
+) -> Bool {
+  every at in from..to { periods.get(at) is some(period) and period.item is none }
 }

@@ -295,6 +295,7 @@ pub fn History.periods(self, key: K) -> List<Period<Item, Time>> {
 // Returns a key's appearance, and then its changes, disappearances and returns, oldest first.
 pub fn History.boundaries(self, key: K) -> List<Boundary<Item, Time>> {
   claim boundaries.are_times_of(result, @known(key))
+  claim boundaries.are_changes_of(result, @known(key))
 
   @with_periods(key, known => boundaries.boundaries_of(known))
 }
