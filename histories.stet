@@ -309,6 +309,11 @@ pub fn History.at(self, key: K, time: Time) -> Reading<Item, Time> {
   claim (result is :unknown(_, _))
     == every period in @known(key) { not periods.spans(period, time) }
 
+  claim if result is :unknown(before, after) {
+    periods.is_last_before(before, @known(key), time)
+      and periods.is_first_after(after, @known(key), time)
+  }
+
   @with_periods(key, known => periods.reading_at(known, time))
 }
 

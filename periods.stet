@@ -69,6 +69,10 @@ pub fn reading_at<Item: Owned + Copy, Time: Ordered + Owned + Copy>(
     (result is :unknown(_, _)) == every period in periods { not spans(period, time) }
   }
 
+  claim if never_overlap(periods) and result is :unknown(before, after) {
+    is_last_before(before, periods, time) and is_first_after(after, periods, time)
+  }
+
   ended = periods.partition_point(period => period.last_seen < time)
   if periods.get(ended) is some(period) and period.first_seen <= time {
     return if period.item is some(item) { :present(item) } else { :absent }
@@ -158,6 +162,30 @@ pub spec fn shows<Item: Owned, Time: Owned>(reading: Reading<Item, Time>, state:
   } else {
     reading is :absent
   }
+}
+
+// Whether this is the last period to end before a time, or none if no period does.
+pub spec fn is_last_before<Item: Owned, Time: Ordered + Owned>(
+  found: Period<Item, Time>?,
+  periods: [Period<Item, Time>],
+  time: Time,
+) -> Bool {
+  last = found else return every period in periods { period.last_seen >= time }
+  (any period in periods { identical(period, last) })
+    and last.last_seen < time
+    and every period in periods { not (last.last_seen < period.last_seen < time) }
+}
+
+// Whether this is the first period to begin after a time, or none if no period does.
+pub spec fn is_first_after<Item: Owned, Time: Ordered + Owned>(
+  found: Period<Item, Time>?,
+  periods: [Period<Item, Time>],
+  time: Time,
+) -> Bool {
+  first = found else return every period in periods { period.first_seen <= time }
+  (any period in periods { identical(period, first) })
+    and time < first.first_seen
+    and every period in periods { not (time < period.first_seen < first.first_seen) }
 }
 
 // Whether a kept state gives back an item. The test may say that an item differs from itself, as
