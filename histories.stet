@@ -95,6 +95,11 @@ pub fn condense<K: Key + Owned + Copy, Item: Owned + Copy, Time: Ordered + Key +
   }
 
   claim if succeeds { result.rests_on(snapshots) }
+  claim if succeeds {
+    every key: K {
+      result.has_listed(key) == any snapshot in snapshots { lists(snapshot.items, key, old key_of) }
+    }
+  }
 
   // Only a shared time or a repeated key can be refused.
   spec has_no_ties = snapshots.all_distinct(snapshot => snapshot.time)
@@ -127,6 +132,9 @@ pub fn History.new(
   take key_of: fn(Item) -> K,
   take is_same: fn(Item, Item) -> Bool,
 ) -> History<K, Item, Time> {
+  claim identical(result.key_of, old key_of) and identical(result.is_same, old is_same)
+  claim result.latest is none and every key: K { result.known(key).is_empty() }
+
   History { key_of, is_same, timelines: Map(), coverage: [], latest: none }
 }
 
@@ -146,6 +154,12 @@ pub fn History.add(edit self, snapshot: Snapshot<K, Item, Time>) fails Refusal<K
   claim every key: K {
     if not snapshot.scope.includes(key) and not lists(snapshot.items, key, @key_of) {
       identical(@known(key), (old self).known(key))
+    }
+  }
+
+  claim if succeeds {
+    every key: K {
+      @has_listed(key) == ((old self).has_listed(key) or lists(snapshot.items, key, @key_of))
     }
   }
 
@@ -278,6 +292,9 @@ fn absence<K: Key + Owned, Item: Owned, Time: Owned + Copy>(
 
 // Returns every key that a snapshot has listed, including those that have since disappeared.
 pub fn History.keys(self) -> List<K> {
+  claim every key: K { result.has(key) == @has_listed(key) }
+  claim result.all_distinct(key => key)
+
   @timelines.filter_map((key, timeline) => {
     if timeline.any(period => period.item is not none) { some(key) } else { none }
   })
@@ -320,6 +337,9 @@ pub fn History.at(self, key: K, time: Time) -> Reading<Item, Time> {
 // Reads each of `keys()`. It returns readings and not a list of items, since a list would make an
 // item whose state is unknown look removed.
 pub fn History.all_at(self, time: Time) -> Map<K, Reading<Item, Time>> {
+  claim every key: K { result.has(key) == @has_listed(key) }
+  claim every key, reading in result { identical(reading, @at(key, time)) }
+
   Map.of(@keys(), key => (key, @at(key, time)))
 }
 
@@ -363,6 +383,11 @@ spec fn absence_in<K: Key + Owned, Item: Owned, Time: Owned + Copy>(
   first = coverage.find_where(past => past.scope.includes(key)) else return []
   last = coverage.find_last_where(past => past.scope.includes(key)) else return []
   [Period { item: none, first_seen: coverage[first].time, last_seen: coverage[last].time }]
+}
+
+// Whether a key was ever present. `add` and `condense` claim that some snapshot then listed it.
+pub spec fn History.has_listed(self, key: K) -> Bool {
+  any period in @known(key) { period.item is not none }
 }
 
 // Whether no snapshot so far is later than a time.
