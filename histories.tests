@@ -199,6 +199,14 @@ test "reading the whole catalog shows an item that wasn't covered as unknown" {
   expect readings["tools/saw"] == :unknown(before: period(saw(500), 1, 1), after: none)
 }
 
+test "reading a large catalog gives every product" {
+  products = List.filled_by(1_000, number => Product { sku: "tools/{number}", cents: number })
+  catalog = catalog_of([full(1, products)])
+  readings = catalog.all_at(1)
+  expect catalog.keys() == products.map(sku_of) and readings.keys() == catalog.keys()
+  expect products.all(product => readings[product.sku] == :present(product))
+}
+
 test "times may be as far apart as their type allows" {
   (first, last) = (Int.min_value(), Int.max_value())
   catalog = catalog_of([full(first, [saw(500)]), full(last, [saw(500)])])

@@ -1,5 +1,6 @@
 // Builds the history of a catalog that was saved every night for a year, and then checks that it
-// gives back every night. An argument, if there is one, is the number of products.
+// gives back every night, a product at a time, and some nights whole. An argument, if there is one,
+// is the number of products.
 import histories { History, Reading, Snapshot }
 
 const nights = 365
@@ -41,6 +42,22 @@ fn snapshot_on(night: Int, products: Int) -> Snapshot<Text, Product, Int> {
   }
 }
 
+fn state_on(night: Int, number: Int) -> Reading<Product, Int> {
+  if product_on(night, number) is some(product) { :present(product) } else { :absent }
+}
+
+// A partial night lies between two full ones, so they say what it reads as outside its scope.
+fn is_right(reading: Reading<Product, Int>, night: Int, number: Int) -> Bool {
+  if is_covered(night, number) { return reading == state_on(night, number) }
+  if product_on(night - 1, number) == product_on(night + 1, number) {
+    return reading == state_on(night - 1, number)
+  }
+
+  reading is :unknown(some(before), some(after))
+    and (before.item, before.last_seen) == (product_on(night - 1, number), night - 1)
+    and (after.item, after.first_seen) == (product_on(night + 1, number), night + 1)
+}
+
 fn main() -> u8 {
   requested: Int? = if Env.args().first() is some(arg) { arg.to_int() } else { 20_000 }
   products = requested else {
@@ -59,15 +76,25 @@ fn main() -> u8 {
   for number in 0..products {
     sku = sku_for(number)
     for night in 0..nights {
-      if not is_covered(night, number) { continue }
-      expected: Reading<Product, Int> = if product_on(night, number) is some(product) {
-        :present(product)
-      } else {
-        :absent
-      }
-
-      if history.at(sku, night) != expected {
+      if not is_right(history.at(sku, night), night, number) {
         Log.line("{sku} is wrong on night {night}")
+        return 1
+      }
+    }
+  }
+
+  // These are the first night and the last, and two partial ones.
+  for night in [0, 6, 181, nights - 1] {
+    readings = history.all_at(night)
+    if readings.size != products {
+      Log.line("night {night} has {readings.size} products")
+      return 1
+    }
+
+    for number in 0..products {
+      sku = sku_for(number)
+      if not (readings.get(sku) is some(reading) and is_right(reading, night, number)) {
+        Log.line("{sku} is wrong in the whole catalog of night {night}")
         return 1
       }
     }
