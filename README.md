@@ -73,6 +73,7 @@ A history holds one item for each period, and not one for each sighting. `add` l
 - A boundary is of the right kind, and holds the items of the periods beside it. Only a key's first item appears, and a return holds the last item that the key had.
 - A reading is `:unknown` exactly when its time is in none of the key's periods. It then holds the nearest period on each side, and none only if that side has none.
 - `keys` gives each key that was ever listed, once, and no others. `all_at` has just those keys, each with the reading that `at` gives.
+- `add` refuses a snapshot exactly when it's older than the newest, or a sighting in it differs from the state that's kept for its key at that same time. The refusal names those two times, or such a key and the time.
 - Snapshots at different times that repeat no key are accepted: by `condense` in any order, and by `add` in order of time. A refused snapshot changes nothing.
 
 The proofs are checked with Ints for keys, items and times, for any key, sameness and scope functions that return.

@@ -146,6 +146,17 @@ pub fn History.add(edit self, snapshot: Snapshot<K, Item, Time>) fails Refusal<K
     succeeds
   }
 
+  // It's refused exactly when it's out of order or some key conflicts, and the refusal says which.
+  claim succeeds
+    == ((old self).is_up_to(snapshot.time)
+      and every key: K { not (old self).conflicts(snapshot, key) })
+
+  claim (fails :out_of_order(_, _)) == not (old self).is_up_to(snapshot.time)
+  claim if fails :out_of_order(given, newest) { given == snapshot.time and old @latest == newest }
+  claim if fails :conflict(key, given) {
+    given == snapshot.time and (old self).conflicts(snapshot, key)
+  }
+
   claim if fails { identical(self, old self) }
   claim identical(@key_of, old @key_of) and identical(@is_same, old @is_same)
   claim if succeeds { @latest == snapshot.time and @reproduces(snapshot) }
@@ -201,6 +212,14 @@ pub fn History.add(edit self, snapshot: Snapshot<K, Item, Time>) fails Refusal<K
 fn History.plan(self, snapshot: Snapshot<K, Item, Time>) -> Map<K, Step<Item>>
     fails Refusal<K, Time> {
   claim if @is_before(snapshot.time) and has_distinct_keys(snapshot.items, @key_of) { succeeds }
+  claim if succeeds {
+    every key: K { not @conflicts(snapshot, key) }
+  }
+
+  claim if fails {
+    fails :conflict(key, time) and time == snapshot.time and @conflicts(snapshot, key)
+  }
+
   claim if succeeds and @is_up_to(snapshot.time) {
     every key, step in result { periods.can_take(@known(key), step, snapshot.time, @is_same) }
   }
@@ -235,6 +254,27 @@ fn History.plan(self, snapshot: Snapshot<K, Item, Time>) -> Map<K, Step<Item>>
     }
 
     invariant every key, _ in steps { lists(snapshot.items[..at], key, @key_of) }
+    invariant every done in snapshot.items[..at] {
+      not @contradicts(@key_of(done), done, snapshot.time)
+    }
+
+    invariant every first in 0..at {
+      if @is_first_of_key(snapshot.items, first) {
+        steps.get(@key_of(snapshot.items[first])) is some(step)
+          and identical(
+            step,
+            if @continues(snapshot.items[first]) { :extend } else { :begin(snapshot.items[first]) },
+          )
+      }
+    }
+
+    invariant every key, _ in steps {
+      any first in 0..at {
+        @is_first_of_key(snapshot.items, first) and @key_of(snapshot.items[first]) == key
+      }
+    }
+
+    invariant every later in 0..at { not @is_bad_repeat(snapshot.items, later) }
 
     key = @key_of(item)
     step = @step_for(key, item, snapshot.time)
@@ -244,6 +284,7 @@ fn History.plan(self, snapshot: Snapshot<K, Item, Time>) -> Map<K, Step<Item>>
         :begin(kept) => periods.agrees(kept, item, @is_same)
       }
 
+      prove is_repeat == not @is_bad_repeat(snapshot.items, at)
       if not is_repeat { fail :conflict(key, snapshot.time) }
     } else {
       steps[key] = step
@@ -257,7 +298,18 @@ fn History.plan(self, snapshot: Snapshot<K, Item, Time>) -> Map<K, Step<Item>>
     })
   }
 
+  prove every key in missing {
+    snapshot.scope.includes(key) and not lists(snapshot.items, key, @key_of)
+  }
+
+  prove every key: K {
+    if snapshot.scope.includes(key) and (snapshot.scope is :keys(_) or @timelines.has(key)) {
+      steps.has(key) or missing.has(key)
+    }
+  }
+
   for key in missing { steps[key] = @step_for(key, none, snapshot.time) }
+  prove every key in missing { not @contradicts(key, none, snapshot.time) }
   steps
 }
 
@@ -273,6 +325,10 @@ fn History.step_for(self, key: K, seen: read Item?, time: Time) -> Step<Item>
   }
 
   claim if @is_before(time) { succeeds }
+  claim fails == @contradicts(key, seen, time)
+  claim if fails {
+    fails :conflict(found, given) and found == key and given == time
+  }
 
   step = @with_periods(key, known => periods.next_step(known, seen, time, @is_same))
   step else fail :conflict(key, time)
@@ -391,7 +447,7 @@ pub spec fn History.has_listed(self, key: K) -> Bool {
 }
 
 // Whether no snapshot so far is later than a time.
-spec fn History.is_up_to(self, time: Time) -> Bool {
+pub spec fn History.is_up_to(self, time: Time) -> Bool {
   if @latest is some(latest) { latest <= time } else { true }
 }
 
@@ -430,6 +486,49 @@ pub spec fn has_distinct_keys<K: Key + Owned, Item: Owned>(
   every later in 0..items.size {
     every earlier in 0..later { key_of(items[earlier]) != key_of(items[later]) }
   }
+}
+
+// Whether a snapshot would give a key two states at one time.
+pub spec fn History.conflicts(self, snapshot: Snapshot<K, Item, Time>, key: K) -> Bool {
+  if not lists(snapshot.items, key, @key_of) {
+    return snapshot.scope.includes(key) and @contradicts(key, none, snapshot.time)
+  }
+
+  any at, item in snapshot.items {
+    @key_of(item) == key
+      and (@contradicts(key, item, snapshot.time) or @is_bad_repeat(snapshot.items, at))
+  }
+}
+
+// Whether a key was already seen at this time, and the state that's kept for it is different.
+spec fn History.contradicts(self, key: K, seen: Item?, time: Time) -> Bool {
+  @known(key).last() is some(last)
+    and last.last_seen == time
+    and not periods.is_same_state(last.item, seen, @is_same)
+}
+
+// Whether an item repeats a key, and differs from what's kept after that key's first listing.
+spec fn History.is_bad_repeat(self, items: [Item], at: Int) -> Bool {
+  item = items.get(at) else return false
+  any first in 0..at {
+    @is_first_of_key(items, first)
+      and @key_of(items[first]) == @key_of(item)
+      and not (if @continues(items[first]) {
+        @continues(item)
+      } else {
+        @is_same(items[first], item)
+      })
+  }
+}
+
+spec fn History.is_first_of_key(self, items: [Item], at: Int) -> Bool {
+  item = items.get(at) else return false
+  every earlier in 0..at { @key_of(items[earlier]) != @key_of(item) }
+}
+
+// Whether an item is the same as the one that's kept for its key's last period.
+spec fn History.continues(self, item: Item) -> Bool {
+  @known(@key_of(item)).last()?.item is some(kept) and @is_same(kept, item)
 }
 
 // Whether a snapshot saw a key in some state. Absence is only seen inside its scope.

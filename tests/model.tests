@@ -1,6 +1,6 @@
 // Compares the package with a slow model that keeps every sighting, and checks the spec's rules
 // directly. The model calls nothing in the package.
-import histories { Boundary, Change, History, Period, Snapshot }
+import histories { Boundary, Change, History, Period, Refusal, Snapshot }
 
 // With so few values, snapshots often share keys, prices and times.
 type Sku = Int where 0 <= it <= 3
@@ -91,17 +91,27 @@ fn runs_of(sightings: [Sighting], sameness: Sameness) -> List<Period<Product, In
   runs
 }
 
-// Nights have a history if they're in order and no two runs would share a day.
-fn has_history(nights: [Night], sameness: Sameness) -> Bool {
-  if not nights.map(night => night.day).is_sorted() { return false }
+// Returns a conflict for each day that two of a product's runs would share.
+fn conflicts_of(nights: [Night], sameness: Sameness) -> List<Refusal<Int, Int>> {
+  var conflicts = List<Refusal<Int, Int>>()
   for sku in skus {
     runs = runs_of(sightings_of(nights, sku), sameness)
     for at in 1..runs.size {
-      if runs[at - 1].last_seen == runs[at].first_seen { return false }
+      day = runs[at].first_seen
+      if runs[at - 1].last_seen == day { conflicts.push(:conflict(sku, day)) }
     }
   }
 
-  true
+  conflicts
+}
+
+// Returns each reason for which a night may be refused, after some that were accepted.
+fn refusals_of(night: Night, accepted: [Night], sameness: Sameness) -> List<Refusal<Int, Int>> {
+  if accepted.last() is some(last) and night.day < last.day {
+    return [:out_of_order(night.day, last.day)]
+  }
+
+  conflicts_of(accepted + [night], sameness)
 }
 
 fn boundaries_of(runs: [Period<Product, Int>]) -> List<Boundary<Product, Int>> {
@@ -163,16 +173,17 @@ fn expect_agreement(catalog: Catalog, nights: [Night], sameness: Sameness) {
   }
 }
 
-// Adds each night, and expects it to be refused exactly when the model has no history for it.
+// Adds each night, and expects it to be refused exactly when the model has a reason, and for one.
 fn add_and_compare(nights: [Night], sameness: Sameness) {
   var catalog = Catalog.new(sku_of, is_same(_, _, sameness)), accepted = List<Night>()
   for night in nights {
-    if has_history(accepted + [night], sameness) {
+    refusals = refusals_of(night, accepted, sameness)
+    if refusals.is_empty() {
       catalog.add(snapshot_of(night))
       accepted.push(night)
     } else {
       before = catalog
-      expect catalog.add(snapshot_of(night)) fails _
+      expect catalog.add(snapshot_of(night)) fails refusal and refusals.has(refusal)
       expect catalog == before
     }
   }
