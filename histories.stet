@@ -107,6 +107,19 @@ pub fn condense<K: Key + Owned + Copy, Item: Owned + Copy, Time: Ordered + Key +
 
   claim if has_no_ties { succeeds }
 
+  // Ties are accepted where they agree, and a refusal names a key and a time where they don't.
+  claim if every snapshot in snapshots {
+    every key: K {
+      agree_on(snapshots, key, snapshot.time, old key_of, old is_same)
+    }
+  } {
+    succeeds
+  }
+
+  claim if fails {
+    fails :conflict(key, time) and not agree_on(snapshots, key, time, old key_of, old is_same)
+  }
+
   // Sorting the snapshots themselves would copy every item.
   var order = List.filled_by(snapshots.size, at => at)
   order.sort_with((a, b) => snapshots[a].time < snapshots[b].time)
@@ -118,6 +131,22 @@ pub fn condense<K: Key + Owned + Copy, Item: Owned + Copy, Time: Ordered + Key +
       history.latest is none
     } else {
       history.latest == snapshots[order[done - 1]].time
+    }
+
+    invariant every key: K {
+      if history.known(key).last() is some(last) {
+        any added in order[..done] {
+          snapshots[added].time == last.last_seen
+            and history.was_seen(snapshots[added], key, last.item)
+        }
+      }
+    }
+
+    prove every added in order[..done] { added != at }
+    prove every key: K {
+      if history.conflicts(snapshots[at], key) {
+        not agree_on(snapshots, key, snapshots[at].time, history.key_of, history.is_same)
+      }
     }
 
     history.add(snapshots[at])
@@ -485,6 +514,50 @@ pub spec fn has_distinct_keys<K: Key + Owned, Item: Owned>(
 ) -> Bool {
   every later in 0..items.size {
     every earlier in 0..later { key_of(items[earlier]) != key_of(items[later]) }
+  }
+}
+
+// Whether all the sightings of a key at one time agree. If a snapshot lists it, so does each one
+// that covers it, and any two listings are alike. A key that's only sighted once always agrees.
+pub spec fn agree_on<K: Key + Owned, Item: Owned, Time: Ordered + Key + Owned>(
+  snapshots: [Snapshot<K, Item, Time>],
+  key: K,
+  time: Time,
+  key_of: fn(Item) -> K,
+  is_same: fn(Item, Item) -> Bool,
+) -> Bool {
+  every a, one in snapshots {
+    every b, other in snapshots {
+      if one.time == time and other.time == time and lists(one.items, key, key_of) {
+        (lists(other.items, key, key_of) or not other.scope.includes(key))
+          and every i, item in one.items {
+            every j, twin in other.items {
+              if key_of(item) == key and key_of(twin) == key and (a != b or i != j) {
+                are_alike(item, twin, is_same)
+              }
+            }
+          }
+      }
+    }
+  }
+}
+
+// Whether two items are the same, and the test never tells them apart, whichever item is kept. The
+// second part only matters for a test such as one with a tolerance.
+pub spec fn are_alike<Item: Owned>(a: Item, b: Item, is_same: fn(Item, Item) -> Bool) -> Bool {
+  claim if identical(a, b) or is_symmetric_and_transitive(is_same) { result == is_same(a, b) }
+
+  is_same(a, b) and every kept: Item { is_same(kept, a) == is_same(kept, b) }
+}
+
+// This is true of any test that compares some fields with `==`.
+pub spec fn is_symmetric_and_transitive<Item: Owned>(is_same: fn(Item, Item) -> Bool) -> Bool {
+  every a: Item {
+    every b: Item {
+      is_same(a, b) == is_same(b, a) and every c: Item {
+        if is_same(a, b) and is_same(b, c) { is_same(a, c) }
+      }
+    }
   }
 }
 

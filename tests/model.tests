@@ -52,6 +52,14 @@ fn snapshot_of(night: Night) -> Snapshot<Int, Product, Int> {
   }
 }
 
+fn is_covered(sku: Int, portion: Portion) -> Bool {
+  match portion {
+    :whole => true
+    :named(names) => names.any(name => name == sku)
+    :from_sku(lowest) => sku >= lowest
+  }
+}
+
 fn sightings_of(nights: [Night], sku: Int) -> List<Sighting> {
   var sightings = List<Sighting>()
   for night in nights {
@@ -61,13 +69,7 @@ fn sightings_of(nights: [Night], sku: Int) -> List<Sighting> {
       }
     }
 
-    is_covered = match night.portion {
-      :whole => true
-      :named(names) => names.any(name => name == sku)
-      :from_sku(lowest) => sku >= lowest
-    }
-
-    if is_covered and night.prices.all(((listed, _)) => listed != sku) {
+    if is_covered(sku, night.portion) and night.prices.all(((listed, _)) => listed != sku) {
       sightings.push(Sighting { day: night.day, product: none })
     }
   }
@@ -202,6 +204,47 @@ test "orderly nights agree with the model" (nights: List<Night>, sameness: Samen
   var orderly = nights.sorted_by(night => night.day)
   for edit night in orderly { night.prices = Map.of_pairs(night.prices).into_list() }
   add_and_compare(orderly, sameness)
+}
+
+test "condense takes ties in the order given, and refuses only a conflict" (
+  nights: List<Night>,
+  sameness: Sameness,
+) {
+  in_order = nights.sorted_by(night => night.day)
+  snapshots = nights.map(snapshot_of)
+  conflicts = conflicts_of(in_order, sameness)
+  if conflicts.is_empty() {
+    expect_agreement(
+      histories.condense(snapshots, sku_of, is_same(_, _, sameness)),
+      in_order,
+      sameness,
+    )
+  } else {
+    expect histories.condense(snapshots, sku_of, is_same(_, _, sameness)) fails refusal
+      and conflicts.has(refusal)
+  }
+}
+
+// Each portion is cut from the one true catalog of its day, so they agree wherever they overlap.
+test "partial snapshots of one catalog are accepted, however many share a day" (
+  saves: List<(Day, Portion)>,
+  catalogs: [[Cents?; 4]; 3],
+) {
+  // The fourth test says that an item differs from itself, so its overlaps never agree.
+  sameness: Sameness = each(:same_price, :within_a_cent, :no_dearer)
+  var nights = List<Night>()
+  for (number, portion) in saves {
+    day = number % catalogs.size
+    var prices = List<(Sku, Cents)>()
+    for sku, price in catalogs[day] {
+      if is_covered(sku, portion) and price is some(cents) { prices.push((sku, cents)) }
+    }
+
+    nights.push(Night { day, prices, portion })
+  }
+
+  catalog = histories.condense(nights.map(snapshot_of), sku_of, is_same(_, _, sameness))
+  expect_agreement(catalog, nights.sorted_by(night => night.day), sameness)
 }
 
 test "every short history of one product agrees with the model" {
