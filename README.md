@@ -68,6 +68,7 @@ A history holds one item for each period, and not one for each sighting. `add` l
 - A scope covers all keys, those in its set, or those that its function accepts, and no others.
 - A snapshot leaves alone every key that's outside its scope and isn't listed.
 - Every period begins and ends at a snapshot that saw its state. For an absence, that's one that covered the key and didn't list it.
+- A period's item is the very one that was listed under that key as the period began.
 - One key's periods never overlap, and no two neighbors are the same by your test.
 - Each period, apart from an absence that comes first, has one boundary. It carries the end of the period before and the start of this one.
 - A boundary is of the right kind, and holds the items of the periods beside it. Only a key's first item appears, and a return holds the last item that the key had.

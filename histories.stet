@@ -215,6 +215,13 @@ pub fn History.add(edit self, snapshot: Snapshot<K, Item, Time>) fails Refusal<K
     }
   }
 
+  // A new period keeps the very item that was listed first, and not just one that's the same.
+  claim every key: K {
+    every at, period in @known(key) {
+      if at >= (old self).known(key).size { @lists_first(snapshot.items, key, period.item) }
+    }
+  }
+
   time = snapshot.time
   if @latest is some(latest) and time < latest { fail :out_of_order(time, latest) }
 
@@ -272,6 +279,12 @@ fn History.plan(self, snapshot: Snapshot<K, Item, Time>) -> Map<K, Step<Item>>
       if snapshot.scope.includes(key) and (snapshot.scope is :keys(_) or @timelines.has(key)) {
         result.has(key)
       }
+    }
+  }
+
+  claim if succeeds {
+    every key, step in result {
+      if step is :begin(state) { @lists_first(snapshot.items, key, state) }
     }
   }
 
@@ -594,6 +607,13 @@ spec fn History.is_bad_repeat(self, items: [Item], at: Int) -> Bool {
   }
 }
 
+// Whether a state is the first item that's listed with a key, or none if there isn't one.
+pub spec fn History.lists_first(self, items: [Item], key: K, state: Item?) -> Bool {
+  kept = state else return not lists(items, key, @key_of)
+  @key_of(kept) == key
+    and any at, item in items { @is_first_of_key(items, at) and identical(item, kept) }
+}
+
 spec fn History.is_first_of_key(self, items: [Item], at: Int) -> Bool {
   item = items.get(at) else return false
   every earlier in 0..at { @key_of(items[earlier]) != @key_of(item) }
@@ -620,12 +640,15 @@ pub spec fn History.was_seen(
   }
 }
 
-// Whether every period begins and ends at one of these snapshots, which saw its state.
+// Whether every period begins and ends at one of these snapshots, which saw its state. Its item is
+// the very one that was listed as it began.
 pub spec fn History.rests_on(self, snapshots: [Snapshot<K, Item, Time>]) -> Bool {
   every key: K {
     every period in @known(key) {
       (any first in snapshots {
-        first.time == period.first_seen and @was_seen(first, key, period.item)
+        first.time == period.first_seen
+          and @was_seen(first, key, period.item)
+          and @lists_first(first.items, key, period.item)
       })
         and any last in snapshots {
           last.time == period.last_seen and @was_seen(last, key, period.item)
