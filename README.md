@@ -71,6 +71,7 @@ A history holds one item for each period, and not one for each sighting. `add` l
 - A period's item is the very one that was listed under that key as the period began.
 - One key's periods never overlap, and no two neighbors are the same by your test.
 - Each period, apart from an absence that comes first, has one boundary. It carries the end of the period before and the start of this one.
+- Between a boundary's two times the key reads as `:unknown`, and no snapshot there listed or covered it.
 - A boundary is of the right kind, and holds the items of the periods beside it. Only a key's first item appears, and a return holds the last item that the key had.
 - A reading is `:unknown` exactly when its time is in none of the key's periods. It then holds the nearest period on each side, and none only if that side has none.
 - `keys` gives each key that was ever listed, once, and no others. `all_at` has just those keys, each with the reading that `at` gives.

@@ -3,7 +3,7 @@
 
 pub module
 
-part proofs/instance
+part proofs/instance, proofs/rules
 
 import ./boundaries
 import ./periods { Step }
