@@ -37,6 +37,7 @@ fn change_into<Item: Owned + Copy, Time: Owned>(
   periods: [Period<Item, Time>],
   at: Size,
 ) -> Change<Item>? {
+  require at < periods.size
   claim if absences_are_joined(periods) and result is some(change) {
     leads_into(change, periods, at)
   }

@@ -39,6 +39,7 @@ pub fn take_step<Item: Owned, Time: Owned + Copy>(
   take step: Step<Item>,
   time: Time,
 ) {
+  require step is :begin(_) or not periods.is_empty()
   claim is_after_step(old periods, old step, time, periods)
 
   match take step {
