@@ -78,6 +78,7 @@ A history holds one item for each period, and not one for each sighting. `add` l
 - `add` refuses a snapshot exactly when it's older than the newest, or a sighting in it differs from the state that's kept for its key at that same time. The refusal names those two times, or such a key and the time.
 - Snapshots at different times that repeat no key are accepted: by `condense` in any order, and by `add` in order of time. A refused snapshot changes nothing.
 - `condense` also accepts snapshots that share a time, such as one for each department, and repeated keys, as long as they agree. They agree if no key is both listed and missing from a scope at one time, and any two listings of a key at one time are the same by your test and compare alike with every other item. That last part always holds for identical items, and for a test that compares fields with `==`. If `condense` refuses, it names a key and a time at which they don't agree.
+- `latest` is the time of the newest snapshot.
 - The package's own code doesn't panic, though a function that you pass in may.
 
 The proofs are checked with Ints for keys, items and times, for any key, sameness and scope functions that return.

@@ -101,6 +101,15 @@ pub fn condense<K: Key + Owned + Copy, Item: Owned + Copy, Time: Ordered + Key +
     }
   }
 
+  claim if succeeds {
+    if result.latest is some(latest) {
+      (any snapshot in snapshots { snapshot.time == latest })
+        and every snapshot in snapshots { snapshot.time <= latest }
+    } else {
+      snapshots.is_empty()
+    }
+  }
+
   // Only a shared time or a repeated key can be refused.
   spec has_no_ties = snapshots.all_distinct(snapshot => snapshot.time)
     and every snapshot in snapshots { has_distinct_keys(snapshot.items, old key_of) }
@@ -133,6 +142,7 @@ pub fn condense<K: Key + Owned + Copy, Item: Owned + Copy, Time: Ordered + Key +
       history.latest == snapshots[order[done - 1]].time
     }
 
+    // So a sighting that conflicts with the history also disagrees with an earlier snapshot.
     invariant every key: K {
       if history.known(key).last() is some(last) {
         any added in order[..done] {
