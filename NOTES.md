@@ -11,6 +11,7 @@
 4. Unchanged neighbors are always joined.
 5. A boundary carries the last time that the old state was seen and the first time that the new one was. The history doesn't guess what held between the two.
 6. A snapshot that's refused changes nothing.
+7. Snapshots that agree are accepted, even if they share a time, unless one is added out of order.
 
 ## Other rules
 - An item that's listed outside its snapshot's scope counts as seen.

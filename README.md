@@ -64,23 +64,34 @@ A period spans the gaps between its sightings, so a change that came and went be
 A history holds one item for each period, and not one for each sighting. `add` looks at each listed item and each key that the history knows, or with `:keys`, only at the listed items and that set. A new key is also tested against earlier scope functions. So for very many small snapshots, prefer `:keys`. In test/year.stet, 365 nights of 100,000 products made 1.8 million periods in about 20 seconds and 300 MB.
 
 ## What's proved
-- Reading at a snapshot's time gives each item that it listed, or one that your test calls the same. It gives `:absent` for every other key in its scope. Later snapshots don't change that.
+**Periods**
 - A scope covers all keys, those in its set, or those that its function accepts, and no others.
 - A snapshot leaves alone every key that's outside its scope and isn't listed.
 - Every period begins and ends at a snapshot that saw its state. For an absence, that's one that covered the key and didn't list it.
 - A period's item is the very one that was listed under that key as the period began.
 - One key's periods never overlap, and no two neighbors are the same by your test.
-- Each period, apart from an absence that comes first, has one boundary. It carries the end of the period before and the start of this one.
-- Between a boundary's two times the key reads as `:unknown`, and no snapshot there listed or covered it.
-- A boundary is of the right kind, and holds the items of the periods beside it. Only a key's first item appears, and a return holds the last item that the key had.
+
+**Readings**
+- Reading at a snapshot's time gives each item that it listed, or one that your test calls the same. It gives `:absent` for every other key in its scope. Later snapshots don't change that.
 - A reading is `:unknown` exactly when its time is in none of the key's periods. It then holds the nearest period on each side, and none only if that side has none.
 - `keys` gives each key that was ever listed, once, and no others. `all_at` has just those keys, each with the reading that `at` gives.
-- `add` refuses a snapshot exactly when it's older than the newest, or a sighting in it differs from the state that's kept for its key at that same time. The refusal names those two times, or such a key and the time.
-- Snapshots at different times that repeat no key are accepted: by `condense` in any order, and by `add` in order of time. A refused snapshot changes nothing.
-- `condense` also accepts snapshots that share a time, such as one for each department, and repeated keys, as long as they agree. They agree if no key is both listed and missing from a scope at one time, and any two listings of a key at one time are the same by your test and compare alike with every other item. That last part always holds for identical items, and for a test that compares fields with `==`. If `condense` refuses, it names a key and a time at which they don't agree.
 - `latest` is the time of the newest snapshot.
-- The package's own code doesn't panic, though a function that you pass in may.
 
-The proofs are checked with Ints for keys, items and times, for any key, sameness and scope functions that return.
+**Boundaries**
+- Each period, apart from an absence that comes first, has one boundary. It carries the end of the period before and the start of this one.
+- A boundary is of the right kind, and holds the right items. Only a key's first item appears, and a return holds the last item that the key had.
+- Between a boundary's two times the key reads as `:unknown`, and no snapshot there listed or covered it.
 
-The rest is only tested, by examples and against a plain model in tests/model.tests: which of the other ties `condense` accepts when your test has a tolerance.
+**Refusals**
+- `add` refuses a snapshot exactly when it's older than the newest, or a sighting in it differs from the state that's kept for its key at that same time. The refusal names those two times, or such a key and the time. A refused snapshot changes nothing.
+- Snapshots at different times that repeat no key are accepted: by `condense` in any order, and by `add` in order of time.
+- `condense` also accepts snapshots that share a time, such as one for each department, and repeated keys, as long as they agree. If it refuses, it names a key and a time at which they don't.
+
+Snapshots agree if no key is listed by one and found absent by another at the same time, and any two listings of a key at one time are the same by your test. For a test with a tolerance that isn't enough: the two also have to compare alike with every other item, as identical ones do.
+
+**Where the proofs stop.** They're checked with Ints for keys, items and times, for any key, sameness and scope functions that return, and they take the standard library's claims as given. They're about calls that return. No index in the package can be out of range, though `stet add` still counts four guards, since their proofs need the claims.
+
+**Only tested,** by examples, against a plain model in tests/model.tests, and on a year of nights in test/year.stet:
+- Other types of keys, items and times.
+- That `condense` adds snapshots that share a time in the order given. So is what it does with listings that are only within a tolerance of each other.
+- The order of `keys` and `all_at`, and the wording of a refusal.
