@@ -159,11 +159,17 @@ test "a snapshot may list an item twice" {
   expect catalog.periods("tools/saw") == [period(saw(500), 1, 2)]
 }
 
-test "a repeat has to agree with the item that's kept, and not only with its twin" {
+test "a repeat that's the same as its twin is accepted, though only one of them is a change" {
   var catalog = Catalog.new(sku_of, is_within_a_cent)
   catalog.add(full(1, [saw(500)]))
-  expect catalog.add(full(2, [saw(501), saw(502)])) fails :conflict("tools/saw", 2)
-  catalog.add(full(2, [saw(502), saw(501)]))
+  catalog.add(full(2, each([saw(501), saw(502)], [saw(502), saw(501)])))
+  expect catalog.periods("tools/saw") == [period(saw(500), 1, 1), period(saw(502), 2, 2)]
+}
+
+test "condense accepts ties that are the same, though only one of them is a change" {
+  (near, far) = (department(2, "tools", [saw(501)]), full(2, [saw(502)]))
+  (first, second) = each((near, far), (far, near))
+  catalog = condense([full(1, [saw(500)]), first, second], sku_of, is_within_a_cent)
   expect catalog.periods("tools/saw") == [period(saw(500), 1, 1), period(saw(502), 2, 2)]
 }
 
