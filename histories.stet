@@ -185,6 +185,11 @@ pub fn History.add(edit self, snapshot: Snapshot<K, Item, Time>) fails Refusal<K
     succeeds
   }
 
+  // At a new time, a key is only refused if its own listings disagree, whatever came before.
+  claim if (old self).is_before(snapshot.time) and fails :conflict(key, _) {
+    not agree_on([snapshot], key, snapshot.time, @key_of, @is_same)
+  }
+
   // It's refused exactly when it's out of order or some key conflicts, and the refusal says which.
   claim succeeds
     == ((old self).is_up_to(snapshot.time)
@@ -541,7 +546,8 @@ pub spec fn has_distinct_keys<K: Key + Owned, Item: Owned>(
 }
 
 // Whether all the sightings of a key at one time agree. If a snapshot lists it, so does each one
-// that covers it, and any two listings are alike. A key that's only sighted once always agrees.
+// that covers it. If it's listed more than once, each listing is the same as all of them, itself
+// included. A key that's only sighted once always agrees.
 pub spec fn agree_on<K: Key + Owned, Item: Owned, Time: Ordered + Key + Owned>(
   snapshots: [Snapshot<K, Item, Time>],
   key: K,
@@ -556,29 +562,10 @@ pub spec fn agree_on<K: Key + Owned, Item: Owned, Time: Ordered + Key + Owned>(
           and every i, item in one.items {
             every j, twin in other.items {
               if key_of(item) == key and key_of(twin) == key and (a != b or i != j) {
-                are_alike(item, twin, is_same)
+                is_same(item, twin) and is_same(item, item)
               }
             }
           }
-      }
-    }
-  }
-}
-
-// Whether two items are the same, and the test never tells them apart, whichever item is kept. The
-// second part only matters for a test such as one with a tolerance.
-pub spec fn are_alike<Item: Owned>(a: Item, b: Item, is_same: fn(Item, Item) -> Bool) -> Bool {
-  claim if identical(a, b) or is_symmetric_and_transitive(is_same) { result == is_same(a, b) }
-
-  is_same(a, b) and every kept: Item { is_same(kept, a) == is_same(kept, b) }
-}
-
-// This is true of any test that compares some fields with `==`.
-pub spec fn is_symmetric_and_transitive<Item: Owned>(is_same: fn(Item, Item) -> Bool) -> Bool {
-  every a: Item {
-    every b: Item {
-      is_same(a, b) == is_same(b, a) and every c: Item {
-        if is_same(a, b) and is_same(b, c) { is_same(a, c) }
       }
     }
   }

@@ -247,6 +247,27 @@ test "partial snapshots of one catalog are accepted, however many share a day" (
   expect_agreement(catalog, nights.sorted_by(night => night.day), sameness)
 }
 
+// Each listing is its day's price or a cent more, so any two are within a cent of each other.
+test "ties within a tolerance are accepted, in one snapshot or several" (
+  saves: List<(Day, List<(Sku, Bool)>)>,
+  catalogs: [[Cents; 4]; 3],
+) {
+  var nights = List<Night>()
+  for (number, listings) in saves {
+    day = number % catalogs.size
+    var prices = List<(Sku, Cents)>()
+    for (sku, is_dearer) in listings {
+      cents = catalogs[day][sku]
+      prices.push((sku, if is_dearer and cents < 3 { cents + 1 } else { cents }))
+    }
+
+    nights.push(Night { day, prices, portion: :named([]) })
+  }
+
+  catalog = histories.condense(nights.map(snapshot_of), sku_of, is_same(_, _, :within_a_cent))
+  expect_agreement(catalog, nights.sorted_by(night => night.day), :within_a_cent)
+}
+
 test "every short history of one product agrees with the model" {
   sameness = each(Sameness.all)
   days: List<Day> = each([1, 3, 5, 7], [1, 3, 3, 5])
