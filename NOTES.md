@@ -2,7 +2,8 @@
 
 ## Open questions
 - Should a scope be able to test an item's fields, such as its category? For now it only tests keys. Otherwise an item that moved to another category would be taken for removed.
-- What should happen when two sightings at one time disagree? For now the later snapshot is refused, since no reading could give back both. The second sighting is compared with the item that the history keeps. So if the sameness test has a tolerance, a refusal can depend on the order: with 500 kept and a tolerance of 1, listing 501 and then 502 is refused, while 502 and then 501 begins a period at 502.
+- What should happen when two sightings at one time disagree? For now they're refused, unless the item that the history keeps is the same as both. One such key makes all of `condense` fail.
+- Should `add` be able to change what an earlier call settled for the same time? For now it can't. With 500 kept and a tolerance of 1, one call that lists 501 and another that lists 502 is refused, though `condense` accepts them. To accept it, the history would have to keep a copy of every item in the newest snapshots.
 
 ## Rules that must always hold
 1. Reading the history at a snapshot's time gives back what that snapshot covered: each item that it listed, up to my sameness test, and as absent each key in its scope that it didn't list.
@@ -11,7 +12,7 @@
 4. Unchanged neighbors are always joined.
 5. A boundary carries the last time that the old state was seen and the first time that the new one was. The history doesn't guess what held between the two.
 6. A snapshot that's refused changes nothing.
-7. Snapshots that agree are accepted, even if they share a time, unless one is added out of order.
+7. `condense` accepts snapshots that agree, in any order, even if they share a time. So does `add`, unless one is out of order, or differs from what an earlier call settled for its time.
 
 ## Other rules
 - An item that's listed outside its snapshot's scope counts as seen.

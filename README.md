@@ -47,7 +47,9 @@ A time can be a `Date`, a `Moment`, an `Int` or any other ordered type without f
 
 **Sameness.** A period keeps its first item, and each later sighting is compared with that one, as `is_same(kept, new)`. So the test may have a tolerance, and small changes that add up still begin a new period.
 
-**Refusals.** `add` fails with `:out_of_order(time, latest)` for an older snapshot. Both `add` and `condense` fail with `:conflict(key, time)` if a key has two states at one time. Snapshots may share a time, and may list a key twice, as long as they agree.
+**Refusals.** `add` fails with `:out_of_order(time, latest)` for an older snapshot. Both `add` and `condense` fail with `:conflict(key, time)` if a key has two states at one time. Snapshots may share a time, and may list a key twice, as long as they agree. Of several listings at one time, the first that's a change begins the period.
+
+`add` can't go back on an earlier call, which matters if your test has a tolerance. With 500 kept and a tolerance of 1, a call that lists 501 extends the period, so a second call that lists 502 at that same time is refused. Put such listings in one snapshot, or use `condense`.
 
 ## Reading it
 | Call | What it returns |
@@ -85,13 +87,14 @@ A history holds one item for each period, and not one for each sighting. `add` l
 **Refusals**
 - `add` refuses a snapshot exactly when it's older than the newest, or a sighting in it differs from the state that's kept for its key at that same time. The refusal names those two times, or such a key and the time. A refused snapshot changes nothing.
 - Snapshots at different times that repeat no key are accepted: by `condense` in any order, and by `add` in order of time.
+- At a new time, `add` accepts a repeated key as long as its listings agree.
 - `condense` also accepts snapshots that share a time, such as one for each department, and repeated keys, as long as they agree. If it refuses, it names a key and a time at which they don't.
 
-Snapshots agree if no key is listed by one and found absent by another at the same time, and any two listings of a key at one time are the same by your test. For a test with a tolerance that isn't enough: the two also have to compare alike with every other item, as identical ones do.
+Snapshots agree if no key is listed by one and found absent by another at the same time, and where a key is listed more than once at a time, your test calls each listing the same as all of them, itself included.
 
-**Where the proofs stop.** They're checked with Ints for keys, items and times, for any key, sameness and scope functions that return, and they take the standard library's claims as given. They're about calls that return. No index in the package can be out of range, though `stet add` still counts four guards, since their proofs need the claims.
+**Where the proofs stop.** They're checked with Ints for keys, items and times, for any key, sameness and scope functions that return, and they take the standard library's claims as given. They're about calls that return. No index in the package can be out of range, though `stet add` still counts some guards, since their proofs need the claims.
 
 **Only tested,** by examples, against a plain model in tests/model.tests, and on a year of nights in test/year.stet:
 - Other types of keys, items and times.
-- That `condense` adds snapshots that share a time in the order given. So is what it does with listings that are only within a tolerance of each other.
+- That `condense` keeps the first of several changes at one time.
 - The order of `keys` and `all_at`, and the wording of a refusal.

@@ -79,8 +79,8 @@ pub type History<K: Key + Owned + Copy, Item: Owned + Copy, Time: Ordered + Key 
       and every earlier in 0..later { @coverage[earlier].time <= past.time }
   }
 
-// Makes the history of some snapshots, which may be in any order. Those that share a time are added
-// in the order given. If they don't all fit in memory, use `History.new` and `add`.
+// Makes the history of some snapshots, which may be in any order. Where several list a change at
+// one time, the first is kept. If they don't all fit in memory, use `History.new` and `add`.
 pub fn condense<K: Key + Owned + Copy, Item: Owned + Copy, Time: Ordered + Key + Owned + Copy>(
   snapshots: [Snapshot<K, Item, Time>],
   take key_of: fn(Item) -> K,
@@ -133,36 +133,165 @@ pub fn condense<K: Key + Owned + Copy, Item: Owned + Copy, Time: Ordered + Key +
   var order = List.filled_by(snapshots.size, at => at)
   order.sort_with((a, b) => snapshots[a].time < snapshots[b].time)
 
-  var history = History<K, Item, Time>.new(key_of, is_same)
-  for done, at in order {
+  var history = History<K, Item, Time>.new(key_of, is_same), done = 0
+  while done < order.size {
     invariant every added in order[..done] { history.reproduces(snapshots[added]) }
+    invariant every at in order[done..] { history.is_before(snapshots[at].time) }
+    invariant history.rests_on(snapshots)
     invariant if done == 0 {
       history.latest is none
     } else {
       history.latest == snapshots[order[done - 1]].time
     }
 
-    // So a sighting that conflicts with the history also disagrees with an earlier snapshot.
-    invariant every key: K {
-      if history.known(key).last() is some(last) {
-        any added in order[..done] {
-          snapshots[added].time == last.last_seen
-            and history.was_seen(snapshots[added], key, last.item)
+    time = snapshots[order[done]].time
+    end = order.partition_point(at => snapshots[at].time <= time)
+    prove done < end
+    prove every at in order[done..end] { snapshots[at].time == time }
+    prove order[done..end].all_distinct(at => at)
+    history.add_tied(snapshots, order[done..end], time)
+    done = end
+  }
+
+  history
+}
+
+// Adds all the snapshots of one time, given their positions.
+fn History.add_tied(edit self, snapshots: [Snapshot<K, Item, Time>], tied: [Int], time: Time)
+    fails Refusal<K, Time> {
+  require not tied.is_empty() and not (@latest is some(latest) and latest >= time)
+  require every at in tied { 0 <= at < snapshots.size and snapshots[at].time == time }
+
+  claim identical(@key_of, old @key_of) and identical(@is_same, old @is_same)
+  claim if succeeds {
+    @latest == time and every at in tied { @reproduces(snapshots[at]) }
+  }
+
+  claim every key: K { periods.only_grew((old self).known(key), @known(key)) }
+  claim if (old self).rests_on(snapshots) { @rests_on(snapshots) }
+  claim if fails and tied.all_distinct(at => at) {
+    fails :conflict(key, given)
+      and given == time
+      and not agree_on(snapshots, key, time, @key_of, @is_same)
+  }
+
+  // Their changes go in first. With a tolerance, one listing could otherwise extend the old period,
+  // and leave no room for its twin to begin a new one.
+  if tied.size > 1 {
+    changes = Snapshot<K, Item, Time> {
+      time,
+      items: @changes_in(snapshots, tied),
+      scope: :keys(Set()),
+    }
+
+    @add(changes)
+    prove every kept in changes.items {
+      @known(@key_of(kept)).size > (old self).known(@key_of(kept)).size
+    }
+
+    prove every kept in changes.items {
+      @known(@key_of(kept)).last()?.item is some(item) and identical(item, kept)
+    }
+
+    prove if (old self).rests_on(snapshots) { @rests_on(snapshots) }
+  }
+
+  for done, at in tied {
+    invariant every added in tied[..done] { @reproduces(snapshots[added]) }
+    invariant @latest == time or (done == 0 and @is_before(time))
+    invariant tied.size > 1 or done > 0 or @is_before(time)
+    invariant every key: K { periods.only_grew((old self).known(key), @known(key)) }
+    invariant if (old self).rests_on(snapshots) { @rests_on(snapshots) }
+
+    // Listings that agree are the same as what's kept.
+    invariant every other in tied {
+      every item in snapshots[other].items {
+        if tied.size > 1
+            and @is_same(item, item)
+            and agree_on(snapshots, @key_of(item), time, @key_of, @is_same) {
+          @continues(item)
         }
       }
     }
 
-    prove every added in order[..done] { added != at }
-    prove every key: K {
-      if history.conflicts(snapshots[at], key) {
-        not agree_on(snapshots, key, snapshots[at].time, history.key_of, history.is_same)
+    // So a sighting that conflicts with the history also disagrees with another.
+    invariant every key: K {
+      if @known(key).last() is some(last) and last.last_seen == time {
+        (any added in tied[..done] { @was_seen(snapshots[added], key, last.item) })
+          or any other in tied {
+            any item in snapshots[other].items { @key_of(item) == key and @is_same(item, item) }
+          }
       }
     }
 
-    history.add(snapshots[at])
+    prove if tied.all_distinct(other => other) {
+      every added in tied[..done] { added != at }
+    }
+
+    prove every key: K {
+      if tied.all_distinct(other => other) and @conflicts(snapshots[at], key) {
+        not agree_on(snapshots, key, time, @key_of, @is_same)
+      }
+    }
+
+    @add(snapshots[at])
+  }
+}
+
+// Returns each key's first change in the snapshots at some positions. An item that differs from
+// itself is left out, since it would conflict with the listing that it came from.
+fn History.changes_in(self, snapshots: [Snapshot<K, Item, Time>], tied: [Int]) -> List<Item> {
+  require every at in tied { 0 <= at < snapshots.size }
+
+  claim has_distinct_keys(result, @key_of)
+  claim every change in result {
+    not @continues(change) and @is_same(change, change) and any at in tied {
+      any item in snapshots[at].items { identical(item, change) }
+    }
   }
 
-  history
+  claim every at in tied {
+    every item in snapshots[at].items {
+      @continues(item) or lists(result, @key_of(item), @key_of) or any other in tied {
+        any twin in snapshots[other].items {
+          @key_of(twin) == @key_of(item) and not @is_same(twin, twin)
+        }
+      }
+    }
+  }
+
+  var changes = Map<K, Item>()
+  for done, at in tied {
+    invariant every key, change in changes {
+      @key_of(change) == key and not @continues(change) and any other in tied {
+        any item in snapshots[other].items { identical(item, change) }
+      }
+    }
+
+    invariant every other in tied[..done] {
+      every item in snapshots[other].items { @continues(item) or changes.has(@key_of(item)) }
+    }
+
+    for seen, item in snapshots[at].items {
+      invariant every key, change in changes {
+        @key_of(change) == key and not @continues(change) and any other in tied {
+          any twin in snapshots[other].items { identical(twin, change) }
+        }
+      }
+
+      invariant every other in tied[..done] {
+        every twin in snapshots[other].items { @continues(twin) or changes.has(@key_of(twin)) }
+      }
+
+      invariant every twin in snapshots[at].items[..seen] {
+        @continues(twin) or changes.has(@key_of(twin))
+      }
+
+      if @is_change(item) and not changes.has(@key_of(item)) { changes[@key_of(item)] = item }
+    }
+  }
+
+  changes.values().filter(item => @is_same(item, item))
 }
 
 // Makes an empty history. `is_same(kept, new)` says whether a new sighting continues the period
@@ -230,10 +359,12 @@ pub fn History.add(edit self, snapshot: Snapshot<K, Item, Time>) fails Refusal<K
     }
   }
 
-  // A new period keeps the very item that was listed first, and not just one that's the same.
+  // A new period keeps the very item that first differed, and not just one that's the same.
   claim every key: K {
     every at, period in @known(key) {
-      if at >= (old self).known(key).size { @lists_first(snapshot.items, key, period.item) }
+      if at >= (old self).known(key).size {
+        (old self).changes_to(snapshot.items, key, period.item)
+      }
     }
   }
 
@@ -299,15 +430,14 @@ fn History.plan(self, snapshot: Snapshot<K, Item, Time>) -> Map<K, Step<Item>>
 
   claim if succeeds {
     every key, step in result {
-      if step is :begin(state) { @lists_first(snapshot.items, key, state) }
+      if step is :begin(state) { @changes_to(snapshot.items, key, state) }
     }
   }
 
   var steps = Map<K, Step<Item>>()
   for at, item in snapshot.items {
     invariant every done in snapshot.items[..at] {
-      steps.get(@key_of(done)) is some(step)
-        and periods.stands_for(periods.state_after(@known(@key_of(done)), step), done, @is_same)
+      steps.get(@key_of(done)) is some(step) and (step is :begin(_) or @continues(done))
     }
 
     invariant every key, _ in steps { lists(snapshot.items[..at], key, @key_of) }
@@ -315,37 +445,27 @@ fn History.plan(self, snapshot: Snapshot<K, Item, Time>) -> Map<K, Step<Item>>
       not @contradicts(@key_of(done), done, snapshot.time)
     }
 
-    invariant every first in 0..at {
-      if @is_first_of_key(snapshot.items, first) {
-        steps.get(@key_of(snapshot.items[first])) is some(step)
-          and identical(
-            step,
-            if @continues(snapshot.items[first]) { :extend } else { :begin(snapshot.items[first]) },
-          )
-      }
+    invariant every key, step in steps {
+      if step is :begin(state) { @changes_to(snapshot.items, key, state) }
     }
 
-    invariant every key, _ in steps {
-      any first in 0..at {
-        @is_first_of_key(snapshot.items, first) and @key_of(snapshot.items[first]) == key
-      }
-    }
-
-    invariant every later in 0..at { not @is_bad_repeat(snapshot.items, later) }
+    invariant steps.size <= at
+    invariant steps.size < at or has_distinct_keys(snapshot.items[..at], @key_of)
 
     key = @key_of(item)
     step = @step_for(key, item, snapshot.time)
-    if steps.get(key) is some(first) {
-      is_repeat = match first {
-        :extend => step is :extend
-        :begin(kept) => periods.agrees(kept, item, @is_same)
-      }
+    if steps.get(key) is not some(:begin(_)) { steps[key] = step }
+  }
 
-      prove is_repeat == not @is_bad_repeat(snapshot.items, at)
-      if not is_repeat { fail :conflict(key, snapshot.time) }
-    } else {
-      steps[key] = step
-    }
+  has_repeats = steps.size < snapshot.items.size
+  if has_repeats and @find_bad_repeat(snapshot.items) is some(at) {
+    fail :conflict(@key_of(snapshot.items[at]), snapshot.time)
+  }
+
+  prove every at in 0..snapshot.items.size { not @is_bad_repeat(snapshot.items, at) }
+  prove every item in snapshot.items {
+    steps.get(@key_of(item)) is some(step)
+      and periods.stands_for(periods.state_after(@known(@key_of(item)), step), item, @is_same)
   }
 
   missing = match snapshot.scope {
@@ -368,6 +488,42 @@ fn History.plan(self, snapshot: Snapshot<K, Item, Time>) -> Map<K, Step<Item>>
   for key in missing { steps[key] = @step_for(key, none, snapshot.time) }
   prove every key in missing { not @contradicts(key, none, snapshot.time) }
   steps
+}
+
+// Finds an item that isn't the same as its key's first change, which is the one that would be kept.
+fn History.find_bad_repeat(self, items: [Item]) -> Int? {
+  claim if result is some(at) {
+    @is_bad_repeat(items, at)
+  } else {
+    every at in 0..items.size { not @is_bad_repeat(items, at) }
+  }
+
+  var changes = Map<K, Int>()
+  for at, item in items {
+    invariant every key, first in changes {
+      @is_first_change(items, first) and @key_of(items[first]) == key
+    }
+
+    invariant every done in items[..at] { @continues(done) or changes.has(@key_of(done)) }
+
+    if @is_change(item) and not changes.has(@key_of(item)) { changes[@key_of(item)] = at }
+  }
+
+  for at, item in items {
+    first = changes.get(@key_of(item)) else continue
+    if first != at and not @is_same(items[first], item) { return at }
+  }
+
+  none
+}
+
+fn History.is_change(self, item: Item) -> Bool {
+  claim result == not @continues(item)
+
+  @with_periods(
+    @key_of(item),
+    known => not (known.last() is some(last) and periods.agrees(last.item, item, @is_same)),
+  )
 }
 
 fn History.step_for(self, key: K, seen: read Item?, time: Time) -> Step<Item>
@@ -590,30 +746,30 @@ spec fn History.contradicts(self, key: K, seen: Item?, time: Time) -> Bool {
     and not periods.is_same_state(last.item, seen, @is_same)
 }
 
-// Whether an item repeats a key, and differs from what's kept after that key's first listing.
+// Whether an item differs from another that's its key's first change.
 spec fn History.is_bad_repeat(self, items: [Item], at: Int) -> Bool {
   item = items.get(at) else return false
-  any first in 0..at {
-    @is_first_of_key(items, first)
-      and @key_of(items[first]) == @key_of(item)
-      and not (if @continues(items[first]) {
-        @continues(item)
-      } else {
-        @is_same(items[first], item)
-      })
+  any first, kept in items {
+    first != at
+      and @is_first_change(items, first)
+      and @key_of(kept) == @key_of(item)
+      and not @is_same(kept, item)
   }
 }
 
-// Whether a state is the first item that's listed with a key, or none if there isn't one.
-pub spec fn History.lists_first(self, items: [Item], key: K, state: Item?) -> Bool {
+// Whether a state is a key's first change among some items, or none if they don't list the key.
+pub spec fn History.changes_to(self, items: [Item], key: K, state: Item?) -> Bool {
   kept = state else return not lists(items, key, @key_of)
   @key_of(kept) == key
-    and any at, item in items { @is_first_of_key(items, at) and identical(item, kept) }
+    and any at, item in items { @is_first_change(items, at) and identical(item, kept) }
 }
 
-spec fn History.is_first_of_key(self, items: [Item], at: Int) -> Bool {
+// Whether an item is the first with its key that doesn't continue the last period.
+spec fn History.is_first_change(self, items: [Item], at: Int) -> Bool {
   item = items.get(at) else return false
-  every earlier in 0..at { @key_of(items[earlier]) != @key_of(item) }
+  not @continues(item) and every earlier in 0..at {
+    @key_of(items[earlier]) != @key_of(item) or @continues(items[earlier])
+  }
 }
 
 // Whether an item is the same as the one that's kept for its key's last period.
@@ -637,6 +793,12 @@ pub spec fn History.was_seen(
   }
 }
 
+// Whether a state is the very item that's listed with a key, or none if there isn't one.
+pub spec fn History.lists_exactly(self, items: [Item], key: K, state: Item?) -> Bool {
+  kept = state else return not lists(items, key, @key_of)
+  @key_of(kept) == key and any item in items { identical(item, kept) }
+}
+
 // Whether every period begins and ends at one of these snapshots, which saw its state. Its item is
 // the very one that was listed as it began.
 pub spec fn History.rests_on(self, snapshots: [Snapshot<K, Item, Time>]) -> Bool {
@@ -645,7 +807,7 @@ pub spec fn History.rests_on(self, snapshots: [Snapshot<K, Item, Time>]) -> Bool
       (any first in snapshots {
         first.time == period.first_seen
           and @was_seen(first, key, period.item)
-          and @lists_first(first.items, key, period.item)
+          and @lists_exactly(first.items, key, period.item)
       })
         and any last in snapshots {
           last.time == period.last_seen and @was_seen(last, key, period.item)

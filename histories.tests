@@ -173,6 +173,17 @@ test "condense accepts ties that are the same, though only one of them is a chan
   expect catalog.periods("tools/saw") == [period(saw(500), 1, 1), period(saw(502), 2, 2)]
 }
 
+test "a change is refused if it isn't the same as a listing that came before it" {
+  (before, near, far) = (full(1, [saw(500)]), full(2, [saw(499)]), full(2, [saw(502)]))
+  snapshots: List<Listing> = each([before, near, far], [before, full(2, near.items + far.items)])
+  expect condense(snapshots, sku_of, is_within_a_cent) fails :conflict("tools/saw", 2)
+}
+
+test "add doesn't change the state that an earlier call settled for that time" {
+  var catalog = condense([full(1, [saw(500)]), full(2, [saw(501)])], sku_of, is_within_a_cent)
+  expect catalog.add(full(2, [saw(502)])) fails :conflict("tools/saw", 2)
+}
+
 test "a refusal says what's wrong" {
   late: Refusal<Text, Int> = :out_of_order(4, 5)
   conflict: Refusal<Text, Int> = :conflict("tools/saw", 2)

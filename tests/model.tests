@@ -10,7 +10,7 @@ type Day = Int where 0 <= it <= 11
 data Product { sku: Int, cents: Int }
 
 // Only the first of these is an equivalence.
-type Sameness = same_price | within_a_cent | no_dearer | nothing_is_same
+type Sameness = same_price | within_a_cent | no_dearer | nothing_is_same | three_is_nan
 
 type Portion = whole | named(List<Sku>) | from_sku(Sku)
 data Night { day: Day, prices: List<(Sku, Cents)>, portion: Portion }
@@ -29,6 +29,7 @@ fn is_same(kept: Product, new: Product, sameness: Sameness) -> Bool {
     :within_a_cent => (kept.cents - new.cents).abs() <= 1
     :no_dearer => new.cents <= kept.cents
     :nothing_is_same => false
+    :three_is_nan => kept.cents != 3 and new.cents != 3 and (kept.cents - new.cents).abs() <= 1
   }
 }
 
@@ -77,20 +78,26 @@ fn sightings_of(nights: [Night], sku: Int) -> List<Sighting> {
   sightings
 }
 
-// Splits sightings into runs that are the same as their first.
+// Splits sightings into runs that are the same as their first. A day's first change is read before
+// its other sightings.
 fn runs_of(sightings: [Sighting], sameness: Sameness) -> List<Period<Product, Int>> {
-  var runs = List<Period<Product, Int>>(), rest = sightings
-  while rest.first() is some(first) {
-    var size = 1
-    while size < rest.size and is_same_state(first.product, rest[size].product, sameness) {
-      size += 1
+  var runs = List<Period<Product, Int>>()
+  for tied in sightings.chunks_by(sighting => sighting.day) {
+    first = tied.find_where(sighting => not continues(runs, sighting.product, sameness)) else 0
+    for Sighting { day, product } in [tied[first]] + tied[..first] + tied[first + 1..] {
+      if continues(runs, product, sameness) {
+        runs[runs.size - 1].last_seen = day
+      } else {
+        runs.push(Period { item: product, first_seen: day, last_seen: day })
+      }
     }
-
-    runs.push(Period { item: first.product, first_seen: first.day, last_seen: rest[size - 1].day })
-    rest = rest[size..]
   }
 
   runs
+}
+
+fn continues(runs: [Period<Product, Int>], product: Product?, sameness: Sameness) -> Bool {
+  runs.last() is some(last) and is_same_state(last.item, product, sameness)
 }
 
 // Returns a conflict for each day that two of a product's runs would share.
@@ -113,7 +120,15 @@ fn refusals_of(night: Night, accepted: [Night], sameness: Sameness) -> List<Refu
     return [:out_of_order(night.day, last.day)]
   }
 
-  conflicts_of(accepted + [night], sameness)
+  // Once `add` has settled a product's state on some day, a later call can't change it.
+  var refusals = conflicts_of(accepted + [night], sameness)
+  for sku in skus {
+    runs = runs_of(sightings_of(accepted, sku), sameness)
+    differs = sightings_of([night], sku).any(seen => not continues(runs, seen.product, sameness))
+    if differs and runs.last()?.last_seen == night.day { refusals.push(:conflict(sku, night.day)) }
+  }
+
+  refusals
 }
 
 fn boundaries_of(runs: [Period<Product, Int>]) -> List<Boundary<Product, Int>> {
@@ -230,7 +245,7 @@ test "partial snapshots of one catalog are accepted, however many share a day" (
   saves: List<(Day, Portion)>,
   catalogs: [[Cents?; 4]; 3],
 ) {
-  // The fourth test says that an item differs from itself, so its overlaps never agree.
+  // The other tests say that an item differs from itself, so their overlaps needn't agree.
   sameness: Sameness = each(:same_price, :within_a_cent, :no_dearer)
   var nights = List<Night>()
   for (number, portion) in saves {
