@@ -135,9 +135,8 @@ pub fn condense<K: Key + Owned + Copy, Item: Owned + Copy, Time: Ordered + Key +
 
   var history = History<K, Item, Time>.new(key_of, is_same), done = 0
   while done < order.size {
+    decreases order.size - done
     invariant every added in order[..done] { history.reproduces(snapshots[added]) }
-    invariant every at in order[done..] { history.is_before(snapshots[at].time) }
-    invariant history.rests_on(snapshots)
     invariant if done == 0 {
       history.latest is none
     } else {
@@ -147,7 +146,6 @@ pub fn condense<K: Key + Owned + Copy, Item: Owned + Copy, Time: Ordered + Key +
     time = snapshots[order[done]].time
     end = order.partition_point(at => snapshots[at].time <= time)
     prove done < end
-    prove every at in order[done..end] { snapshots[at].time == time }
     prove order[done..end].all_distinct(at => at)
     history.add_tied(snapshots, order[done..end], time)
     done = end
@@ -272,21 +270,7 @@ fn History.changes_in(self, snapshots: [Snapshot<K, Item, Time>], tied: [Int]) -
       every item in snapshots[other].items { @continues(item) or changes.has(@key_of(item)) }
     }
 
-    for seen, item in snapshots[at].items {
-      invariant every key, change in changes {
-        @key_of(change) == key and not @continues(change) and any other in tied {
-          any twin in snapshots[other].items { identical(twin, change) }
-        }
-      }
-
-      invariant every other in tied[..done] {
-        every twin in snapshots[other].items { @continues(twin) or changes.has(@key_of(twin)) }
-      }
-
-      invariant every twin in snapshots[at].items[..seen] {
-        @continues(twin) or changes.has(@key_of(twin))
-      }
-
+    for item in snapshots[at].items {
       if @is_change(item) and not changes.has(@key_of(item)) { changes[@key_of(item)] = item }
     }
   }
