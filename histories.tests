@@ -276,3 +276,39 @@ test "a scope says which keys it covers" {
   scope: Scope<Text> = each(:keys(Set.of(["tools/saw"])), :matching(is_in_department(_, "tools")))
   expect scope.covers("tools/saw") and not scope.covers("garden/hose")
 }
+
+data Shelved { category: Text, sku: Text }
+
+fn place_of(item: Shelved) -> (Text, Text) { (item.category, item.sku) }
+fn is_same_shelved(a: Shelved, b: Shelved) -> Bool { a == b }
+fn is_in_category(place: (Text, Text), category: Str) -> Bool { place.0 == category }
+
+test "with the category in the key, a move is a disappearance and an appearance" {
+  tool = Shelved { category: "tools", sku: "saw" }
+  on_sale = Shelved { ..tool, category: "sale" }
+  (first, second) = (Moment.epoch(), Moment.epoch() + 24h)
+  var history = History<(Text, Text), Shelved, Moment>.new(place_of, is_same_shelved)
+  history.add(Snapshot { time: first, items: [tool], scope: :everything })
+  history.add(Snapshot { time: second, items: [], scope: :matching(is_in_category(_, "tools")) })
+  history.add(Snapshot {
+    time: second,
+    items: [on_sale],
+    scope: :matching(is_in_category(_, "sale")),
+  })
+
+  expect history.boundaries(place_of(tool)).map(found => found.change)
+    == [:appeared(tool), :disappeared(tool)]
+  expect history.boundaries(place_of(on_sale))
+    == [Boundary { change: :appeared(on_sale), old_last_seen: first, new_first_seen: second }]
+}
+
+fn only_key(_price: Int?) -> Int { 0 }
+fn is_same_optional(a: Int?, b: Int?) -> Bool { a == b }
+
+test "an item that is itself none isn't taken for an absence" {
+  var history = History<Int, Int?, Text>.new(only_key, is_same_optional)
+  history.add(Snapshot { time: "2026-03-01", items: [none, none], scope: :everything })
+  history.add(Snapshot { time: "2026-03-02", items: [], scope: :everything })
+  expect history.at(0, "2026-03-01") is :present(none)
+  expect history.at(0, "2026-03-02") is :absent
+}
