@@ -4,6 +4,7 @@
 - Should a scope be able to test an item's fields, such as its category? For now it only tests keys. Otherwise an item that moved to another category would be taken for removed.
 - What should happen when two sightings at one time disagree? For now they're refused, unless the item that the history keeps is the same as both. One such key makes all of `condense` fail.
 - Should `add` be able to change what an earlier call settled for the same time? For now it can't. With 500 kept and a tolerance of 1, one call that lists 501 and another that lists 502 is refused, though `condense` accepts them. To accept it, the history would have to keep a copy of every item in the newest snapshots.
+- Does it have to be fast for listings whose items are soon replaced, such as classified ads? For now each full snapshot visits every key that has ever gone (see Cost in README.md). The history could instead work out where an absence ends when it's read, which would make adding faster and reading slower.
 
 ## Rules that must always hold
 1. Reading the history at a snapshot's time gives back what that snapshot covered: each item that it listed, up to my sameness test, and as absent each key in its scope that it didn't list.

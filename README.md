@@ -43,7 +43,7 @@ Night 3 only covered the garden department, so the saw's state that night is unk
 
 A time can be a `Date`, a `Moment`, an `Int` or any other ordered type without floats. The history stores `key_of`, `is_same` and any scope function, so they're named functions and not closures.
 
-**A scope** says which keys a snapshot would have listed if they'd been there: `:everything`, `:keys(set)` or `:matching(function)`. For a listing that shows nothing by leaving an item out, such as search results, use `:keys(Set())`. A scope tests keys and not items, since a missing item can't be looked at. If you save by a category that isn't in the SKU, pass that category's SKUs as a set, or make the key `(category, sku)`, and then a move is a disappearance and an appearance.
+**A scope** says which keys a snapshot would have listed if they'd been there: `:everything`, `:keys(set)` or `:matching(function)`. For a listing that shows nothing by leaving an item out, such as search results, use `:keys(Set())`. A scope tests keys and not items, since a missing item can't be looked at. If you save by a category that isn't in the SKU, make the key `(category, sku)`, and then a move is a disappearance and an appearance. Or pass that category's SKUs as a set. It has to have those that may have gone, since a set of just the listed ones never shows a removal.
 
 **Sameness.** A period keeps its first item, and each later sighting is compared with that one, as `is_same(kept, new)`. So the test may have a tolerance, and small changes that add up still begin a new period.
 
@@ -63,7 +63,9 @@ A time can be a `Date`, a `Moment`, an `Int` or any other ordered type without f
 A period spans the gaps between its sightings, so a change that came and went between two snapshots doesn't show.
 
 ## Cost
-A history holds one item for each period, and not one for each sighting. `add` looks at each listed item and each key that the history knows, or with `:keys`, only at the listed items and that set. A new key is also tested against earlier scope functions. So for very many small snapshots, prefer `:keys`. In test/year.stet, 365 nights of 100,000 products made 1.8 million periods in about 20 seconds and 300 MB.
+A history holds one item for each period, and not one for each sighting. `add` looks at each listed item and each key that the history knows, or with `:keys`, only at the listed items and that set. A new key is also tested against earlier scope functions. So for very many small snapshots, prefer `:keys`. In test/year.stet, 365 nights of 100,000 products made 1.8 million periods in 10 to 20 seconds and 300 MB.
+
+The history also knows every key that has disappeared. So if keys keep coming and going, the time grows with the square of the number of snapshots. A year of 10,000 products took 0.2 seconds with none replaced, 0.7 with 1% replaced each night, and 25 with 20%.
 
 ## What's proved
 **Periods**
@@ -92,7 +94,7 @@ A history holds one item for each period, and not one for each sighting. `add` l
 
 Snapshots agree if no key is listed by one and found absent by another at the same time, and where a key is listed more than once at a time, your test calls each listing the same as all of them, itself included.
 
-**Where the proofs stop.** They're checked with Ints for keys, items and times, for any key, sameness and scope functions that return, and they take the standard library's claims as given. They're about calls that return. No index in the package can be out of range, though `stet add` still counts some guards, since their proofs need the claims.
+**Where the proofs stop.** They're checked with Ints for keys, items and times, for any key, sameness and scope functions that return, and they take the standard library's claims as given, including a few that it only assumes. They're about calls that return. No index in the package can be out of range, though `stet add` still counts some guards, since their proofs need the claims.
 
 **Only tested,** by examples, against a plain model in tests/model.tests, and on a year of nights in test/year.stet:
 - Other types of keys, items and times.
