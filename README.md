@@ -43,7 +43,7 @@ Night 3 only covered the garden department, so the saw's state that night is unk
 
 A time can be a `Date`, a `Moment`, an `Int` or any other ordered type without floats. The history stores `key_of`, `is_same` and any scope function, so they're named functions and not closures.
 
-**A scope** says which keys a snapshot would have listed if they'd been there: `:everything`, `:keys(set)` or `:matching(function)`. For a listing that shows nothing by leaving an item out, such as search results, use `:keys(Set())`. A scope tests keys and not items, since a missing item can't be looked at. If you save by a category that isn't in the SKU, make the key `(category, sku)`, and then a move is a disappearance and an appearance. Or pass that category's SKUs as a set. It has to have those that may have gone, since a set of just the listed ones never shows a removal.
+**A scope** says which keys a snapshot would have listed if they'd been there: `:everything`, `:keys(set)` or `:matching(function)`. `:named(name, function)` covers just what `:matching(function)` does. For a listing that shows nothing by leaving an item out, such as search results, use `:keys(Set())`. A scope tests keys and not items, since a missing item can't be looked at. If you save by a category that isn't in the SKU, make the key `(category, sku)`, and then a move is a disappearance and an appearance. Or pass that category's SKUs as a set. It has to have those that may have gone, since a set of just the listed ones never shows a removal.
 
 **Sameness.** A period keeps its first item, and each later sighting is compared with that one, as `is_same(kept, new)`. So the test may have a tolerance, and small changes that add up still begin a new period.
 

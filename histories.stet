@@ -15,8 +15,13 @@ pub type Change<Item: Owned> = boundaries.Change<Item>
 
 // The keys that a snapshot would have listed if they'd been there. It's a set of keys and not a
 // test of items, since a missing item can't be looked at. `matching` takes a named function, as in
-// `:matching(is_in_department(_, "tools/"))`.
-pub type Scope<K: Key + Owned> = everything | keys(Set<K>) | matching(fn(K) -> Bool)
+// `:matching(is_in_department(_, "tools/"))`. `named` covers the same keys, and lets the history be
+// saved, with the name standing for the function.
+pub type Scope<K: Key + Owned> =
+  | everything
+  | keys(Set<K>)
+  | matching(fn(K) -> Bool)
+  | named(name: Text, matches: fn(K) -> Bool)
 
 pub fn Scope.covers(self, key: K) -> Bool {
   claim result == @includes(key)
@@ -24,7 +29,7 @@ pub fn Scope.covers(self, key: K) -> Bool {
   match self {
     :everything => true
     :keys(keys) => keys.has(key)
-    :matching(matches) => matches(key)
+    :matching(matches) | :named(_, matches) => matches(key)
   }
 }
 
@@ -618,6 +623,7 @@ pub spec fn Scope.includes(self, key: K) -> Bool {
   self is :everything
     or (self is :keys(keys) and keys.has(key))
     or (self is :matching(matches) and matches(key))
+    or (self is :named(_, matches) and matches(key))
 }
 
 // A key's periods.

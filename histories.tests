@@ -273,7 +273,12 @@ test "condense refuses snapshots that conflict, however far apart they're given"
 }
 
 test "a scope says which keys it covers" {
-  scope: Scope<Text> = each(:keys(Set.of(["tools/saw"])), :matching(is_in_department(_, "tools")))
+  scope: Scope<Text> = each(
+    :keys(Set.of(["tools/saw"])),
+    :matching(is_in_department(_, "tools")),
+    :named("hardware", is_in_department(_, "tools")),
+  )
+
   expect scope.covers("tools/saw") and not scope.covers("garden/hose")
 }
 

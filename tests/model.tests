@@ -12,7 +12,7 @@ data Product { sku: Int, cents: Int }
 // Only the first of these is an equivalence.
 type Sameness = same_price | within_a_cent | no_dearer | nothing_is_same | three_is_nan
 
-type Portion = whole | named(List<Sku>) | from_sku(Sku)
+type Portion = whole | named(List<Sku>) | from_sku(Sku) | department(Sku)
 data Night { day: Day, prices: List<(Sku, Cents)>, portion: Portion }
 data Sighting { day: Int, product: Product? }
 
@@ -49,6 +49,7 @@ fn snapshot_of(night: Night) -> Snapshot<Int, Product, Int> {
       :whole => :everything
       :named(names) => :keys(Set.of(names.map(sku => Int(sku))))
       :from_sku(lowest) => :matching(is_at_least(_, lowest))
+      :department(lowest) => :named("from {lowest}", is_at_least(_, lowest))
     },
   }
 }
@@ -57,7 +58,7 @@ fn is_covered(sku: Int, portion: Portion) -> Bool {
   match portion {
     :whole => true
     :named(names) => names.any(name => name == sku)
-    :from_sku(lowest) => sku >= lowest
+    :from_sku(lowest) | :department(lowest) => sku >= lowest
   }
 }
 
