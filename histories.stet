@@ -3,9 +3,11 @@
 
 pub module
 
-part proofs/instance, proofs/rules
+part saving, proofs/instance, proofs/rules
 
+import bytes { Anywhere, Bytes }
 import ./boundaries
+import ./envelope
 import ./periods { Step }
 
 pub type Period<Item: Owned, Time: Owned> = periods.Period<Item, Time>

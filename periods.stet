@@ -82,6 +82,32 @@ pub fn reading_at<Item: Owned + Copy, Time: Ordered + Owned + Copy>(
   :unknown(before: periods.get(ended - 1), after: periods.get(ended))
 }
 
+// Whether each period runs forward, and begins after the one before it has ended.
+pub fn are_in_order<Item: Owned, Time: Ordered + Owned>(periods: [Period<Item, Time>]) -> Bool {
+  claim result == never_overlap(periods)
+
+  for at, period in periods {
+    if period.last_seen < period.first_seen { return false }
+    if at > 0 and period.first_seen <= periods[at - 1].last_seen { return false }
+  }
+
+  true
+}
+
+// Finds a period that's the same as the one before it.
+pub fn find_unchanged<Item: Owned, Time: Owned>(
+  periods: [Period<Item, Time>],
+  is_same: fn(Item, Item) -> Bool,
+) -> Int? {
+  claim (result is none) == are_joined(periods, is_same)
+
+  for at in 1..periods.size {
+    if agrees(periods[at - 1].item, periods[at].item, is_same) { return at }
+  }
+
+  none
+}
+
 // The claims are written in terms of these definitions, which are never compiled.
 
 // No period ends before it begins, and each begins after all the earlier ones have ended.

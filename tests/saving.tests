@@ -1,0 +1,181 @@
+// Examples of saving and loading, as a user would write them.
+import bytes { Bytes }
+import histories { Boundary, History, LoadRefusal, Period, SaveRefusal, Snapshot }
+
+data Product is Bytes { sku: Text, cents: Int }
+
+type Catalog = History<Text, Product, Int>
+type Listing = Snapshot<Text, Product, Int>
+
+fn sku_of(product: Product) -> Text { product.sku }
+fn sku_in_capitals(product: Product) -> Text { product.sku.upper_ascii() }
+
+fn sku_unless_dear(product: Product) -> Text {
+  if product.cents > 500 { "" } else { product.sku }
+}
+
+fn has_same_price(a: Product, b: Product) -> Bool { a.cents == b.cents }
+fn is_within_a_cent(a: Product, b: Product) -> Bool { (a.cents - b.cents).abs() <= 1 }
+fn is_in_department(sku: Text, name: Str) -> Bool { sku.starts_with("{name}/") }
+
+fn saw(cents: Int) -> Product { Product { sku: "tools/saw", cents } }
+fn hose(cents: Int) -> Product { Product { sku: "garden/hose", cents } }
+
+fn full(time: Int, items: List<Product>) -> Listing { Snapshot { time, items, scope: :everything } }
+
+fn department(time: Int, name: Str, items: List<Product>) -> Listing {
+  Snapshot { time, items, scope: :named(name, is_in_department(_, name)) }
+}
+
+fn unnamed(time: Int) -> Listing {
+  Snapshot { time, items: [], scope: :matching(is_in_department(_, "garden")) }
+}
+
+fn saw_is_missing(time: Int) -> Listing {
+  Snapshot { time, items: [], scope: :keys(Set.of(["tools/saw"])) }
+}
+
+fn period(item: Product?, first_seen: Int, last_seen: Int) -> Period<Product, Int> {
+  Period { item, first_seen, last_seen }
+}
+
+fn catalog_of(snapshots: [Listing]) -> Catalog {
+  histories.condense(snapshots, sku_of, has_same_price)
+}
+
+fn load(saved: [u8], departments: [Str] = []) -> Catalog {
+  var scopes = Map<Text, fn(Text) -> Bool>()
+  for name in departments { scopes[name] = is_in_department(_, name) }
+  Catalog.load(saved, sku_of, has_same_price, scopes)
+}
+
+fn four_nights() -> Catalog {
+  catalog_of([
+    full(1, [saw(20)]),
+    full(2, [saw(20)]),
+    department(3, "garden", []),
+    full(4, [saw(24)]),
+  ])
+}
+
+test "a loaded history carries on from where it was saved" {
+  saved = four_nights().save()
+  var catalog = load(saved, ["garden"])
+  expect catalog == four_nights() and catalog.save() == saved
+  expect catalog.add(department(3, "garden", [])) fails :out_of_order(3, 4)
+
+  catalog.add(full(5, [saw(24)]))
+  expect catalog.periods("tools/saw") == [period(saw(20), 1, 2), period(saw(24), 4, 5)]
+  expect catalog.at("tools/saw", 3) is :unknown(_, _)
+}
+
+test "a named scope needs its test, and still says when a new product was absent" {
+  saved = catalog_of([
+    department(1, "garden", []),
+    department(2, "tools", [saw(20)]),
+    department(3, "garden", []),
+  ]).save()
+
+  expect load(saved, ["tools"]) fails :missing_scope("garden")
+
+  var catalog = load(saved, ["garden", "tools", "toys"])
+  catalog.add(department(4, "garden", [hose(9)]))
+  expect catalog.periods("garden/hose") == [period(none, 1, 3), period(hose(9), 4, 4)]
+  expect catalog.boundaries("garden/hose")
+    == [Boundary { change: :appeared(hose(9)), old_last_seen: 3, new_first_seen: 4 }]
+  expect catalog.periods("tools/drill") == [period(none, 2, 2)]
+  expect catalog.periods("toys/kite") == []
+  expect catalog.periods("tools/saw") == [period(saw(20), 2, 2)]
+}
+
+test "a history with an unnamed scope isn't saved, but can still be added to" {
+  var catalog = catalog_of([full(1, [saw(20)]), unnamed(2), unnamed(3), full(4, [saw(20)])])
+  expect catalog.save() fails :unnamed_scope(2)
+
+  catalog.add(full(5, [saw(20)]))
+  expect catalog.periods("tools/saw") == [period(saw(20), 1, 5)]
+}
+
+test "the scope of a refused snapshot doesn't matter to saving or loading" {
+  var catalog = catalog_of([full(5, [saw(20)])])
+  expect catalog.add(each(unnamed(4), department(4, "toys", []))) fails :out_of_order(4, 5)
+  expect load(catalog.save()) == catalog
+}
+
+test "what was settled for the newest time is still settled after loading" {
+  nights = [full(1, [saw(500)]), full(2, [saw(501)])]
+  saved = histories.condense(nights, sku_of, is_within_a_cent).save()
+  var catalog = Catalog.load(saved, sku_of, is_within_a_cent)
+  expect catalog.add(full(2, [saw(502)])) fails :conflict("tools/saw", 2)
+
+  catalog.add(full(3, [saw(502)]))
+  expect catalog.periods("tools/saw") == [period(saw(500), 1, 2), period(saw(502), 3, 3)]
+}
+
+test "a sameness test is refused only if it calls two neighbors the same" {
+  together = catalog_of([full(1, [saw(500)]), full(2, [saw(501)])]).save()
+  expect Catalog.load(together, sku_of, is_within_a_cent) fails :unchanged("tools/saw", 2)
+
+  apart = catalog_of([full(1, [saw(500)]), full(2, []), full(3, [saw(501)])]).save()
+  expect Catalog.load(apart, sku_of, is_within_a_cent).periods("tools/saw")
+    == [period(saw(500), 1, 1), period(none, 2, 2), period(saw(501), 3, 3)]
+}
+
+test "a key function is refused if it gives any kept item a different key" {
+  saved = catalog_of([full(1, [saw(500)]), full(2, [saw(501)])]).save()
+  expect Catalog.load(saved, sku_in_capitals, has_same_price) fails :wrong_key("tools/saw")
+  expect Catalog.load(saved, sku_unless_dear, has_same_price) fails :wrong_key("tools/saw")
+}
+
+test "a save that's cut short, added to or changed in any one byte is refused" {
+  saved = four_nights().save()
+  for size in 0..saved.size { expect load(saved[..size], ["garden"]) fails :damaged(_) }
+  expect load(concat([saved, " "]), ["garden"]) fails :damaged(:wrong_size)
+
+  for at in 0..saved.size {
+    for bits in 1..=255 {
+      var changed = copy saved
+      changed[at] ^= u8(bits)
+      expect load(changed, ["garden"]) fails :damaged(_)
+    }
+  }
+}
+
+test "an empty history saves and loads" {
+  catalog = load(Catalog.new(sku_of, has_same_price).save())
+  expect catalog.keys() == [] and catalog.latest is none
+}
+
+test "a key that was only ever absent keeps its period, and its place among the keys" {
+  var catalog = load(catalog_of([saw_is_missing(7)]).save())
+  expect catalog.keys() == [] and catalog.periods("tools/saw") == [period(none, 7, 7)]
+  expect catalog.add(full(6, [])) fails :out_of_order(6, 7)
+
+  both = full(8, [hose(9), saw(20)])
+  catalog.add(both)
+  expect catalog.keys() == catalog_of([saw_is_missing(7), both]).keys()
+}
+
+test "a refusal to save or load says what's wrong" {
+  not_saved: List<SaveRefusal<Int>> = [:unnamed_scope(2), :too_deep]
+  expect not_saved.map(refusal => "{refusal}") == [
+    "the snapshot at 2 has a scope with no name, which can't be saved",
+    "the history holds a value that's nested too deeply to be saved",
+  ]
+
+  not_loaded: List<LoadRefusal<Text, Int>> = [
+    :damaged(:no_signature),
+    :later_version(2),
+    :missing_scope("garden"),
+    :wrong_key("tools/saw"),
+    :unchanged("tools/saw", 2),
+  ]
+
+  expect not_loaded.map(refusal => "{refusal}") == [
+    "these bytes aren't a saved history",
+    "the history was saved in version 2 of the format, and this reads 1",
+    `no test was given for the scope "garden"`,
+    "the key function gives a different key to an item saved under tools/saw",
+    "the sameness test sees no change in tools/saw at 2",
+  ]
+}
