@@ -1,4 +1,6 @@
-data Product { sku: Text, cents: Int, views: Int = 0 }
+import codec
+
+data Product is Bytes { sku: Text, cents: Int, views: Int = 0 }
 
 type Catalog = History<Text, Product, Int>
 type Listing = Snapshot<Text, Product, Int>
@@ -316,4 +318,99 @@ test "an item that is itself none isn't taken for an absence" {
   history.add(Snapshot { time: "2026-03-02", items: [], scope: :everything })
   expect history.at(0, "2026-03-01") is :present(none)
   expect history.at(0, "2026-03-02") is :absent
+}
+
+// A separate encoder made these bytes. Users have saves like them, so they have to go on loading.
+test "version 1 of the format is written and read as these exact bytes" {
+  hex = "484953544f52590a000000010000000000000042833603ea41534e02a202df30d8c6e00145746f6f"
+    + "6c73026249746f6f6c732f736177a203deac85b50cb8836463317b7db91449746f6f6c732f736177"
+    + "000101e00202003294fd"
+
+  saved = codec.from_hex(hex) else panic("it's hex")
+  tools: Listing = Snapshot {
+    time: 2,
+    items: [],
+    scope: :named("tools", is_in_department(_, "tools")),
+  }
+
+  catalog = catalog_of([full(1, [saw(20)]), tools])
+  expect catalog.save() == saved
+  expect Catalog.load(saved, sku_of, has_same_price, Map.of_pairs([
+    ("tools", is_in_department(_, "tools")),
+  ])) == catalog
+}
+
+// Makes an intact save with any periods for the saw, and full snapshots at any times.
+fn forge(timeline: List<Period<Product, Int>>, times: [Int], latest: Int?) -> List<u8> {
+  contents = Contents<Text, Product, Int> {
+    timelines: Map.of_pairs([("tools/saw", timeline)]),
+    coverage: times.map(time => SavedCoverage { time, name: none }),
+    latest,
+  }
+
+  envelope.wrap(1, bytes.encode(contents))
+}
+
+test "an intact save is refused if its times overlap, run backward or pass the newest" {
+  timeline: List<Period<Product, Int>> = [period(saw(20), 1, 2), period(saw(24), 3, 4)]
+  expect Catalog.load(forge(timeline, [1, 4], 4), sku_of, has_same_price).periods("tools/saw")
+    == timeline
+
+  saved = each(
+    forge([period(saw(20), 1, 3), period(saw(24), 2, 4)], [1, 4], 4),
+    forge([period(saw(20), 1, 3), period(saw(24), 3, 4)], [1, 4], 4),
+    forge([period(saw(20), 2, 1), period(saw(24), 3, 4)], [1, 4], 4),
+    forge(timeline.reversed(), [1, 4], 4),
+    forge(timeline, [1], 3),
+    forge(timeline, [], none),
+    forge(timeline, [4, 1], 4),
+    forge(timeline, [1, 5], 4),
+    forge([], [1, 4], 4),
+  )
+
+  expect Catalog.load(saved, sku_of, has_same_price) fails :damaged(:inconsistent)
+}
+
+test "an intact save with two absences as neighbors is refused" {
+  saved = forge([period(none, 1, 1), period(none, 2, 3)], [1, 2, 3], 3)
+  expect Catalog.load(saved, sku_of, has_same_price) fails :unchanged("tools/saw", 2)
+}
+
+test "an intact save in a later version is refused as that, whatever it holds" (
+  contents: List<u8>,
+) {
+  version: u32 = each(2, u32.max_value())
+  expect Catalog.load(
+    envelope.wrap(version, contents),
+    sku_of,
+    has_same_price,
+  ) fails :later_version(given) and given == version
+}
+
+test "there was no version 0" {
+  saved = catalog_of([]).save()
+  expect Catalog.load(
+    envelope.wrap(0, envelope.open(saved).contents),
+    sku_of,
+    has_same_price,
+  ) fails :damaged(:unreadable)
+}
+
+test "a changed byte under a fresh checksum is refused, or gives a history that keeps the rules" {
+  saved = catalog_of([full(1, [saw(20)]), full(2, [hose(9)]), full(3, [hose(8)])]).save()
+  contents = envelope.open(saved).contents
+  for at in 0..contents.size {
+    for byte in 0..=255 {
+      var changed = copy contents
+      changed[at] = u8(byte)
+      catalog = Catalog.load(envelope.wrap(1, changed), sku_of, has_same_price) catch _ { continue }
+      for sku in catalog.keys() {
+        found = catalog.periods(sku)
+        for later in 1..found.size {
+          expect found[later - 1].last_seen < found[later].first_seen
+          expect found[later - 1].item?.cents != found[later].item?.cents
+        }
+      }
+    }
+  }
 }

@@ -306,3 +306,72 @@ test "every short history of one product agrees with the model" {
     add_and_compare(nights, sameness)
   }
 }
+
+fn reloaded(catalog: Catalog, sameness: Sameness) -> Catalog {
+  var scopes = Map<Text, fn(Int) -> Bool>()
+  for lowest in skus { scopes["from {lowest}"] = is_at_least(_, lowest) }
+
+  saved = catalog.save()
+  loaded = Catalog.load(saved, sku_of, is_same(_, _, sameness), scopes)
+  expect loaded.save() == saved
+  loaded
+}
+
+fn refusal_on_adding(edit catalog: Catalog, night: Night) -> Refusal<Int, Int>? {
+  catalog.add(snapshot_of(night)) catch refusal { return refusal }
+  none
+}
+
+test "a history that's saved and loaded every night is like one that never was" (
+  nights: List<Night>,
+  sameness: Sameness,
+  is_orderly: Bool,
+) {
+  var named = if is_orderly { nights.sorted_by(night => night.day) } else { nights }
+  for edit night in named {
+    if night.portion is :from_sku(lowest) { night.portion = :department(lowest) }
+    if is_orderly { night.prices = Map.of_pairs(night.prices).into_list() }
+  }
+
+  var original = Catalog.new(sku_of, is_same(_, _, sameness))
+  var loaded = reloaded(original, sameness), accepted = List<Night>()
+  for night in named {
+    refusal = refusal_on_adding(edit original, night)
+    expect refusal_on_adding(edit loaded, night) == refusal
+    if refusal is none { accepted.push(night) }
+
+    loaded = reloaded(loaded, sameness)
+    expect loaded == original and loaded.keys() == original.keys()
+  }
+
+  expect_agreement(loaded, accepted, sameness)
+}
+
+test "loading with another sameness test is refused just when it would join two periods" (
+  prices: List<Cents?>,
+  sameness: Sameness,
+  other: Sameness,
+) {
+  var nights = List<Night>()
+  for day, price in prices.first_items(12) {
+    nights.push(Night {
+      day,
+      prices: if price is some(cents) { [(0, cents)] } else { [] },
+      portion: :whole,
+    })
+  }
+
+  saved = histories.condense(nights.map(snapshot_of), sku_of, is_same(_, _, sameness)).save()
+  runs = runs_of(sightings_of(nights, 0), sameness)
+  var joined = List<Int>()
+  for at in 1..runs.size {
+    if is_same_state(runs[at - 1].item, runs[at].item, other) { joined.push(runs[at].first_seen) }
+  }
+
+  if joined.is_empty() {
+    expect Catalog.load(saved, sku_of, is_same(_, _, other)).periods(0) == runs
+  } else {
+    expect Catalog.load(saved, sku_of, is_same(_, _, other)) fails :unchanged(0, day)
+      and joined.has(day)
+  }
+}
