@@ -1,11 +1,12 @@
 // Builds the history of a catalog that was saved every night for a year, and then checks that it
-// gives back every night, a product at a time, and some nights whole. An argument, if there is one,
-// is the number of products.
+// gives back every night, a product at a time, and some nights whole. It also checks that a save is
+// small, and quick to carry on from. An argument, if there is one, is the number of products.
+import bytes { Bytes }
 import histories { History, Reading, Snapshot }
 
 const nights = 365
 
-data Product { sku: Text, name: Text, cents: Int }
+data Product is Bytes { sku: Text, name: Text, cents: Int }
 
 fn sku_of(product: Product) -> Text { product.sku }
 fn is_same(kept: Product, new: Product) -> Bool { kept == new }
@@ -38,7 +39,7 @@ fn snapshot_on(night: Int, products: Int) -> Snapshot<Text, Product, Int> {
   Snapshot {
     time: night,
     items,
-    scope: if is_partial(night) { :matching(is_in_department(_, "3/")) } else { :everything },
+    scope: if is_partial(night) { :named("3", is_in_department(_, "3/")) } else { :everything },
   }
 }
 
@@ -58,6 +59,14 @@ fn is_right(reading: Reading<Product, Int>, night: Int, number: Int) -> Bool {
     and (after.item, after.first_seen) == (product_on(night + 1, number), night + 1)
 }
 
+fn nightly_job(saved: [u8], tonight: Snapshot<Text, Product, Int>) -> List<u8> {
+  var history = History<Text, Product, Int>.load(saved, sku_of, is_same, Map.of_pairs([
+    ("3", is_in_department(_, "3/")),
+  ]))
+  history.add(tonight)
+  history.save()
+}
+
 fn main() -> u8 {
   requested: Int? = if Env.args().first() is some(arg) { arg.to_int() } else { 20_000 }
   products = requested else {
@@ -66,8 +75,11 @@ fn main() -> u8 {
   }
 
   var history = History<Text, Product, Int>.new(sku_of, is_same), adding = 0s
+  var listings_size = 0, yesterday = List<u8>()
   for night in 0..nights {
+    if night == nights - 1 { yesterday = history.save() }
     snapshot = snapshot_on(night, products)
+    listings_size += bytes.encode(snapshot.items).size
     start = Clock.monotonic()
     history.add(snapshot)
     adding += Clock.monotonic() - start
@@ -102,5 +114,22 @@ fn main() -> u8 {
 
   periods = history.keys().sum(sku => history.periods(sku).size)
   Console.print("{nights} nights of {products} products made {periods} periods in {adding}")
+
+  tonight = snapshot_on(nights - 1, products)
+  job_start = Clock.monotonic()
+  saved = nightly_job(yesterday, tonight)
+  job_time = Clock.monotonic() - job_start
+  Console.print("The save has {saved.size} bytes, and the listings {listings_size}")
+  Console.print("Loading, adding a night and saving took {job_time}")
+  if saved != history.save() {
+    Log.line("carrying on from a save gave a different history")
+    return 1
+  }
+
+  if saved.size * 10 >= listings_size or job_time * 2 >= adding {
+    Log.line("a save should take under a tenth of the space, and a night under half of the time")
+    return 1
+  }
+
   0
 }
