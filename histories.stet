@@ -5,10 +5,11 @@ pub module
 
 part saving, proofs/instance, proofs/rules
 
-import bytes { Anywhere, Bytes }
+import bytes { Bytes }
 import ./boundaries
 import ./envelope
 import ./periods { Step }
+import ./savable { Savable }
 
 pub type Period<Item: Owned, Time: Owned> = periods.Period<Item, Time>
 pub type Reading<Item: Owned, Time: Owned> = periods.Reading<Item, Time>
@@ -80,6 +81,9 @@ pub type History<K: Key + Owned + Copy, Item: Owned + Copy, Time: Ordered + Key 
   claim every _, timeline in @timelines { periods.never_overlap(timeline) }
   claim every _, timeline in @timelines { periods.are_joined(timeline, @is_same) }
   claim every _, timeline in @timelines { periods.all_end_by(timeline, @latest) }
+  claim every key, timeline in @timelines { periods.all_have_key(timeline, key, @key_of) }
+  claim every _, timeline in @timelines { not timeline.is_empty() }
+  claim every past in @coverage { past.scope is not :keys(_) }
   claim every later, past in @coverage {
     @latest is some(latest)
       and past.time <= latest

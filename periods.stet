@@ -87,6 +87,8 @@ pub fn are_in_order<Item: Owned, Time: Ordered + Owned>(periods: [Period<Item, T
   claim result == never_overlap(periods)
 
   for at, period in periods {
+    invariant never_overlap(periods[..at])
+
     if period.last_seen < period.first_seen { return false }
     if at > 0 and period.first_seen <= periods[at - 1].last_seen { return false }
   }
@@ -100,6 +102,9 @@ pub fn find_unchanged<Item: Owned, Time: Owned>(
   is_same: fn(Item, Item) -> Bool,
 ) -> Int? {
   claim (result is none) == are_joined(periods, is_same)
+  claim if result is some(at) {
+    0 < at < periods.size and is_same_state(periods[at - 1].item, periods[at].item, is_same)
+  }
 
   for at in 1..periods.size {
     if agrees(periods[at - 1].item, periods[at].item, is_same) { return at }
@@ -174,6 +179,16 @@ pub spec fn all_end_by<Item: Owned, Time: Ordered + Owned>(
   latest: Time?,
 ) -> Bool {
   every period in periods { latest is some(time) and period.last_seen <= time }
+}
+
+pub spec fn all_have_key<K: Key + Owned, Item: Owned, Time: Owned>(
+  periods: [Period<Item, Time>],
+  key: K,
+  key_of: fn(Item) -> K,
+) -> Bool {
+  every period in periods {
+    if period.item is some(item) { key_of(item) == key }
+  }
 }
 
 pub spec fn spans<Item: Owned, Time: Ordered + Owned>(

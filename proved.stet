@@ -2,7 +2,7 @@
 // The same line in histories.stet would make every importer's release prove the claims again.
 must only panic explicitly
 
-import ./histories { Snapshot }
+import ./histories { History, Snapshot }
 
 // A generic function is only covered for the types that it's called with.
 pub fn call_everything(
@@ -11,7 +11,10 @@ pub fn call_everything(
   take is_same: fn(Int, Int) -> Bool,
   key: Int,
   time: Int,
+  saved: [u8],
+  scopes: Map<Text, fn(Int) -> Bool>,
 ) {
   history = histories.condense(snapshots, key_of, is_same)
   _ = (history.periods(key), history.boundaries(key), history.all_at(time))
+  _ = (history.save(), History<Int, Int, Int>.load(saved, key_of, is_same, scopes))
 }

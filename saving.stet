@@ -60,18 +60,32 @@ pub LoadRefusal<K: Shown + Owned, Time: Shown + Owned> is Shown {
 
 // Returns the history as bytes, for `History.load`. It's refused if any snapshot's scope was
 // `:matching`, so use `:named` for those.
-pub fn History.save<K: Bytes<Anywhere>, Item: Bytes<Anywhere>, Time: Bytes<Anywhere>>(
-  self,
-) -> List<u8> fails SaveRefusal<Time> {
+pub fn History.save<K: Savable, Item: Savable, Time: Savable>(self) -> List<u8>
+    fails SaveRefusal<Time> {
+  claim (fails :unnamed_scope(_)) == any time: Time { @has_unnamed_scope_at(time) }
+  claim if fails :unnamed_scope(time) {
+    @has_unnamed_scope_at(time) and every other: Time {
+      if @has_unnamed_scope_at(other) { time <= other }
+    }
+  }
+
+  claim if succeeds and bytes.is_lossless<Contents<K, Item, Time>>() { @is_saved_as(result) }
+
   contents = @contents()
   var encoded = List<u8>()
-  bytes.encode_deep_to(contents, edit encoded) catch _ { fail :too_deep }
+  Item.encode(contents, edit encoded) catch _ { fail :too_deep }
   envelope.wrap(format_version, encoded)
 }
 
 fn History.contents(self) -> Contents<K, Item, Time> fails SaveRefusal<Time> {
+  claim if succeeds { @has_contents(result) }
+
   var coverage = List<SavedCoverage<Time>>()
-  for past in @coverage {
+  for at, past in @coverage {
+    invariant coverage.size == at
+      and every done in 0..at { coverage[done].stands_for(@coverage[done]) }
+
+    prove if past.scope is :matching(_) { @has_unnamed_scope_at(past.time) }
     name: Text? = match past.scope {
       :everything => none
       :named(given, _) => given
@@ -87,18 +101,39 @@ fn History.contents(self) -> Contents<K, Item, Time> fails SaveRefusal<Time> {
 
 // Loads what `save` returned. Pass the functions that the history was made with, and in `scopes`
 // the test for each name that it has used. Other names are ignored.
-pub fn History.load<K: Bytes<Anywhere>, Item: Bytes<Anywhere>, Time: Bytes<Anywhere>>(
+pub fn History.load<K: Savable, Item: Savable, Time: Savable>(
   saved: [u8],
   take key_of: fn(Item) -> K,
   take is_same: fn(Item, Item) -> Bool,
   scopes: Map<Text, fn(K) -> Bool> = Map(),
 ) -> History<K, Item, Time> fails LoadRefusal<K, Time> {
+  // So History's own claims rule out overlaps and unchanged neighbors, by the functions given here.
+  claim if succeeds {
+    identical(result.key_of, old key_of) and identical(result.is_same, old is_same)
+  }
+
+  claim every original: History<K, Item, Time> {
+    if bytes.is_lossless<Contents<K, Item, Time>>()
+        and original.is_saved_as(saved)
+        and identical(original.key_of, old key_of)
+        and identical(original.is_same, old is_same)
+        and original.has_tests_in(scopes) {
+      succeeds and identical(result, original)
+    }
+  }
+
+  claim if not envelope.is_intact(saved) { fails :damaged(_) }
+  claim every version: Int {
+    (fails :later_version(given) and given == version)
+      == (envelope.version_of(saved) == version and version > format_version)
+  }
+
+  proof maps_go_by_entries()
   opened = envelope.open(saved) catch damage { fail :damaged(damage) }
   if opened.version > format_version { fail :later_version(opened.version) }
   if opened.version < format_version { fail :damaged(:unreadable) }
 
-  contents =
-    bytes.try_decode<Contents<K, Item, Time>>(opened.contents) else fail :damaged(:unreadable)
+  contents = Item.decode<Contents<K, Item, Time>>(opened.contents) else fail :damaged(:unreadable)
 
   History<K, Item, Time>.restore(contents, key_of, is_same, scopes)
 }
@@ -110,10 +145,24 @@ fn History.restore(
   take is_same: fn(Item, Item) -> Bool,
   scopes: Map<Text, fn(K) -> Bool>,
 ) -> History<K, Item, Time> fails LoadRefusal<K, Time> {
+  claim every original: History<K, Item, Time> {
+    if original.has_contents(old contents)
+        and identical(original.key_of, old key_of)
+        and identical(original.is_same, old is_same)
+        and original.has_tests_in(scopes) {
+      succeeds and identical(result, original)
+    }
+  }
+
   if not contents.is_consistent() { fail :damaged(:inconsistent) }
 
   var coverage = List<Coverage<K, Time>>()
-  for past in contents.coverage {
+  for at, past in contents.coverage {
+    invariant coverage.size == at and every done in 0..at {
+      contents.coverage[done].stands_for(coverage[done])
+        and coverage[done].scope.has_test_in(scopes)
+    }
+
     scope: Scope<K> = if past.name is some(name) {
       :named(name, scopes.get(name) else fail :missing_scope(name))
     } else {
@@ -138,12 +187,80 @@ fn History.restore(
 
 // Whether each key has a period, and all the times are in order and no later than the newest.
 fn Contents.is_consistent<K: Key + Owned, Item: Owned, Time: Ordered + Owned>(self) -> Bool {
+  claim result
+    == ((every _, timeline in @timelines {
+      not timeline.is_empty()
+        and periods.never_overlap(timeline)
+        and periods.all_end_by(timeline, @latest)
+    })
+      and every later, past in @coverage {
+        @latest is some(newest)
+          and past.time <= newest
+          and every earlier in 0..later { @coverage[earlier].time <= past.time }
+      })
+
   latest = @latest else return @timelines.is_empty() and @coverage.is_empty()
   for at, past in @coverage {
+    invariant every later in 0..at {
+      @coverage[later].time <= latest
+        and every earlier in 0..later { @coverage[earlier].time <= @coverage[later].time }
+    }
+
     if past.time > latest or (at > 0 and past.time < @coverage[at - 1].time) { return false }
   }
 
   @timelines.all((_, timeline) => {
     periods.are_in_order(timeline) and timeline.last() is some(last) and last.last_seen <= latest
   })
+}
+
+// The claims are written in terms of these definitions, which are never compiled.
+
+pub spec fn History.has_unnamed_scope_at(self, time: Time) -> Bool {
+  any past in @coverage { past.time == time and past.scope is :matching(_) }
+}
+
+// Whether some bytes are a save of this history.
+pub spec fn History.is_saved_as<K: Savable, Item: Savable, Time: Savable>(
+  self,
+  saved: [u8],
+) -> Bool {
+  // With no claim here, Stet would check `History` for unknown types, which have no functions to
+  // store (see proofs/instance.stet).
+  claim if result { envelope.is_intact(saved) }
+
+  any contents: Contents<K, Item, Time> {
+    @has_contents(contents)
+      and bytes.fits(contents)
+      and envelope.holds(saved, format_version, bytes.written(contents))
+  }
+}
+
+spec fn History.has_contents(self, contents: Contents<K, Item, Time>) -> Bool {
+  identical(contents.timelines, @timelines)
+    and contents.latest == @latest
+    and contents.coverage.size == @coverage.size
+    and every at, past in @coverage { contents.coverage[at].stands_for(past) }
+}
+
+spec fn SavedCoverage.stands_for<Time: Key + Owned, K: Key + Owned>(
+  self,
+  past: Coverage<K, Time>,
+) -> Bool {
+  @time == past.time
+    and if @name is some(name) {
+      past.scope is :named(given, _) and given == name
+    } else {
+      past.scope is :everything
+    }
+}
+
+// Whether each name that the history has used is given the test that it had then.
+pub spec fn History.has_tests_in(self, scopes: Map<Text, fn(K) -> Bool>) -> Bool {
+  every past in @coverage { past.scope.has_test_in(scopes) }
+}
+
+spec fn Scope.has_test_in(self, scopes: Map<Text, fn(K) -> Bool>) -> Bool {
+  :named(name, matches) = self else return true
+  scopes.get(name) is some(given) and identical(given, matches)
 }

@@ -44,6 +44,34 @@ pub proof fn boundary_is_tight(
   }
 }
 
+// Given the same functions, a save loads as the very same history, down to the order of its keys.
+// So no later call can tell the two apart.
+fn save_loads_back(
+  history: History<Int, Int, Int>,
+  scopes: Map<Text, fn(Int) -> Bool>,
+) -> ProofOnly<Bool> {
+  claim if history.has_tests_in(scopes) { succeeds and result }
+
+  saved = history.save() catch _ { return proof_only(true) }
+  loaded = History<Int, Int, Int>.load(saved, history.key_of, history.is_same, scopes)
+  proof_only(identical(loaded, history))
+}
+
+// A save that's cut short, added to or changed in one byte is refused, whatever the functions.
+pub proof fn damaged_save_is_refused(
+  history: History<Int, Int, Int>,
+  saved: [u8],
+  damaged: [u8],
+  other: History<Int, Int, Int>,
+  scopes: Map<Text, fn(Int) -> Bool>,
+) {
+  require history.is_saved_as(saved), envelope.is_damaged_copy(damaged, saved)
+
+  claim History<Int, Int, Int>.load(damaged, other.key_of, other.is_same, scopes) fails :damaged(_)
+
+  envelope.damage_shows(damaged, saved)
+}
+
 spec fn is_inside(time: Int, boundary: Boundary<Int, Int>) -> Bool {
   time < boundary.new_first_seen
     and if boundary.old_last_seen is some(last_seen) { last_seen < time } else { true }

@@ -1,0 +1,18 @@
+// Works around `stet add`, which checks a generic function for unknown types. It can't prove std's
+// code for writing a record of those, and would tell every user that this package isn't ready. A
+// call through a trait's member is only checked once its types are known, and then it's proved.
+import bytes { Anywhere, Bytes }
+
+// Any type that Stet can write as bytes.
+pub trait Savable: Bytes<Anywhere> {
+  encode<V: Bytes<Anywhere>>(value: V, edit to: List<u8>) fails TooDeep uses nothing
+  decode<V: Bytes<Anywhere> + Owned>(encoded: [u8]) -> V? uses nothing
+}
+
+every other Bytes<Anywhere> is Savable {
+  fn encode<V: Bytes<Anywhere>>(value: V, edit to: List<u8>) fails TooDeep {
+    bytes.encode_deep_to(value, edit to)
+  }
+
+  fn decode<V: Bytes<Anywhere> + Owned>(encoded: [u8]) -> V? { bytes.try_decode<V>(encoded) }
+}
