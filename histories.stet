@@ -202,6 +202,17 @@ fn History.add_tied(edit self, snapshots: [Snapshot<K, Item, Time>], tied: [Int]
       @known(@key_of(kept)).last()?.item is some(item) and identical(item, kept)
     }
 
+    // Without this step, the next one needs a long search.
+    prove every key: K {
+      every at, period in @known(key) {
+        if at >= (old self).known(key).size {
+          any other in tied {
+            @first_differs(snapshots[other].items, key, @known(key).get(at - 1)?.item, period.item)
+          }
+        }
+      }
+    }
+
     prove if (old self).rests_on(snapshots) { @rests_on(snapshots) }
   }
 
@@ -254,9 +265,9 @@ fn History.changes_in(self, snapshots: [Snapshot<K, Item, Time>], tied: [Int]) -
 
   claim has_distinct_keys(result, @key_of)
   claim every change in result {
-    not @continues(change) and @is_same(change, change) and any at in tied {
-      any item in snapshots[at].items { identical(item, change) }
-    }
+    not @continues(change)
+      and @is_same(change, change)
+      and any at in tied { @changes_to(snapshots[at].items, @key_of(change), change) }
   }
 
   claim every at in tied {
@@ -272,16 +283,30 @@ fn History.changes_in(self, snapshots: [Snapshot<K, Item, Time>], tied: [Int]) -
   var changes = Map<K, Item>()
   for done, at in tied {
     invariant every key, change in changes {
-      @key_of(change) == key and not @continues(change) and any other in tied {
-        any item in snapshots[other].items { identical(item, change) }
-      }
+      @key_of(change) == key
+        and not @continues(change)
+        and any other in tied { @changes_to(snapshots[other].items, key, change) }
     }
 
     invariant every other in tied[..done] {
       every item in snapshots[other].items { @continues(item) or changes.has(@key_of(item)) }
     }
 
-    for item in snapshots[at].items {
+    for seen, item in snapshots[at].items {
+      invariant every key, change in changes {
+        @key_of(change) == key
+          and not @continues(change)
+          and any other in tied { @changes_to(snapshots[other].items, key, change) }
+      }
+
+      invariant every other in tied[..done] {
+        every twin in snapshots[other].items { @continues(twin) or changes.has(@key_of(twin)) }
+      }
+
+      invariant every twin in snapshots[at].items[..seen] {
+        @continues(twin) or changes.has(@key_of(twin))
+      }
+
       if @is_change(item) and not changes.has(@key_of(item)) { changes[@key_of(item)] = item }
     }
   }
@@ -344,6 +369,8 @@ pub fn History.add(edit self, snapshot: Snapshot<K, Item, Time>) fails Refusal<K
 
   // Whatever an earlier snapshot showed can still be read.
   claim every key: K { periods.only_grew((old self).known(key), @known(key)) }
+
+  claim every key: K { @known(key).size <= (old self).known(key).size + 1 }
 
   // A period only begins or ends at this time if the snapshot saw its state.
   claim every key: K {
@@ -789,21 +816,34 @@ pub spec fn History.was_seen(
   }
 }
 
-// Whether a state is the very item that's listed with a key, or none if there isn't one.
-pub spec fn History.lists_exactly(self, items: [Item], key: K, state: Item?) -> Bool {
+// Whether a state is the very item that's the first under a key to differ from the state before, or
+// none if the key isn't listed.
+pub spec fn History.first_differs(
+  self,
+  items: [Item],
+  key: K,
+  before: Item?,
+  state: Item?,
+) -> Bool {
   kept = state else return not lists(items, key, @key_of)
-  @key_of(kept) == key and any item in items { identical(item, kept) }
+  @key_of(kept) == key
+    and not periods.is_same_state(before, state, @is_same)
+    and any at, item in items {
+      identical(item, kept) and every earlier in 0..at {
+        @key_of(items[earlier]) != key or periods.is_same_state(before, items[earlier], @is_same)
+      }
+    }
 }
 
 // Whether every period begins and ends at one of these snapshots, which saw its state. Its item is
-// the very one that was listed as it began.
+// the first change from the period before, among that first snapshot's listings of the key.
 pub spec fn History.rests_on(self, snapshots: [Snapshot<K, Item, Time>]) -> Bool {
   every key: K {
-    every period in @known(key) {
+    every at, period in @known(key) {
       (any first in snapshots {
         first.time == period.first_seen
           and @was_seen(first, key, period.item)
-          and @lists_exactly(first.items, key, period.item)
+          and @first_differs(first.items, key, @known(key).get(at - 1)?.item, period.item)
       })
         and any last in snapshots {
           last.time == period.last_seen and @was_seen(last, key, period.item)

@@ -175,6 +175,13 @@ test "condense accepts ties that are the same, though only one of them is a chan
   expect catalog.periods("tools/saw") == [period(saw(500), 1, 1), period(saw(502), 2, 2)]
 }
 
+test "condense keeps a snapshot's first change, whether or not another shares its time" {
+  (before, repeats) =
+    (full(1, [saw(500)]), full(2, [saw(501), saw(502), Product { ..saw(502), views: 9 }]))
+  snapshots: List<Listing> = each([before, repeats], [before, department(2, "garden", []), repeats])
+  expect condense(snapshots, sku_of, is_within_a_cent).at("tools/saw", 2) == :present(saw(502))
+}
+
 test "a change is refused if it isn't the same as a listing that came before it" {
   (before, near, far) = (full(1, [saw(500)]), full(2, [saw(499)]), full(2, [saw(502)]))
   snapshots: List<Listing> = each([before, near, far], [before, full(2, near.items + far.items)])
