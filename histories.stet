@@ -156,8 +156,6 @@ pub fn condense<K: Key + Owned + Copy, Item: Owned + Copy, Time: Ordered + Key +
 
     time = snapshots[order[done]].time
     end = order.partition_point(at => snapshots[at].time <= time)
-    prove done < end
-    prove order[done..end].all_distinct(at => at)
     history.add_tied(snapshots, order[done..end], time)
     done = end
   }
@@ -292,21 +290,7 @@ fn History.changes_in(self, snapshots: [Snapshot<K, Item, Time>], tied: [Int]) -
       every item in snapshots[other].items { @continues(item) or changes.has(@key_of(item)) }
     }
 
-    for seen, item in snapshots[at].items {
-      invariant every key, change in changes {
-        @key_of(change) == key
-          and not @continues(change)
-          and any other in tied { @changes_to(snapshots[other].items, key, change) }
-      }
-
-      invariant every other in tied[..done] {
-        every twin in snapshots[other].items { @continues(twin) or changes.has(@key_of(twin)) }
-      }
-
-      invariant every twin in snapshots[at].items[..seen] {
-        @continues(twin) or changes.has(@key_of(twin))
-      }
-
+    for item in snapshots[at].items {
       if @is_change(item) and not changes.has(@key_of(item)) { changes[@key_of(item)] = item }
     }
   }

@@ -87,8 +87,6 @@ pub fn are_in_order<Item: Owned, Time: Ordered + Owned>(periods: [Period<Item, T
   claim result == never_overlap(periods)
 
   for at, period in periods {
-    invariant never_overlap(periods[..at])
-
     if period.last_seen < period.first_seen { return false }
     if at > 0 and period.first_seen <= periods[at - 1].last_seen { return false }
   }

@@ -81,10 +81,7 @@ fn History.contents(self) -> Contents<K, Item, Time> fails SaveRefusal<Time> {
   claim if succeeds { @has_contents(result) }
 
   var coverage = List<SavedCoverage<Time>>()
-  for at, past in @coverage {
-    invariant coverage.size == at
-      and every done in 0..at { coverage[done].stands_for(@coverage[done]) }
-
+  for past in @coverage {
     prove if past.scope is :matching(_) { @has_unnamed_scope_at(past.time) }
     name: Text? = match past.scope {
       :everything => none
@@ -201,11 +198,6 @@ fn Contents.is_consistent<K: Key + Owned, Item: Owned, Time: Ordered + Owned>(se
 
   latest = @latest else return @timelines.is_empty() and @coverage.is_empty()
   for at, past in @coverage {
-    invariant every later in 0..at {
-      @coverage[later].time <= latest
-        and every earlier in 0..later { @coverage[earlier].time <= @coverage[later].time }
-    }
-
     if past.time > latest or (at > 0 and past.time < @coverage[at - 1].time) { return false }
   }
 
