@@ -3,13 +3,12 @@
 
 pub module
 
-part saving, proofs/instance, proofs/rules
+part saving, savable, proofs/instance, proofs/rules
 
-import bytes { Bytes }
+import bytes { Anywhere, Bytes }
 import ./boundaries
 import ./envelope
 import ./periods { Step }
-import ./savable { Savable }
 
 pub type Period<Item: Owned, Time: Owned> = periods.Period<Item, Time>
 pub type Reading<Item: Owned, Time: Owned> = periods.Reading<Item, Time>

@@ -1,9 +1,9 @@
 // Works around `stet add`, which checks a generic function for unknown types. It can't prove std's
 // code for writing a record of those, and would tell every user that this package isn't ready. A
 // call through a trait's member is only checked once its types are known, and then it's proved.
-import bytes { Anywhere, Bytes }
+part of histories
 
-// Any type that Stet can write as bytes.
+// Any type that Stet can write as bytes. Generic code that saves or loads a history asks for this.
 pub trait Savable: Bytes<Anywhere> {
   encode<V: Bytes<Anywhere>>(value: V, edit to: List<u8>) fails TooDeep uses nothing
   decode<V: Bytes<Anywhere> + Owned>(encoded: [u8]) -> V? uses nothing

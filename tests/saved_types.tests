@@ -1,6 +1,6 @@
 // Saves and loads histories of the kinds of keys, items and times that a user might have.
 import bytes { Bytes }
-import histories { History, Snapshot }
+import histories { History, Savable, Snapshot }
 import time { Date }
 
 data Parcel is Bytes { category: Text, sku: Text, name: Text, weight: F64 }
@@ -95,4 +95,12 @@ test "a save of another type of item is refused" {
   expect History<Int, Kit, Int>.load(save_three_dollars(), only_key, is_same_kit) fails :damaged(
     :unreadable
   )
+}
+
+fn save_any<Item: Owned + Copy + Savable>(history: History<Int, Item, Int>) -> List<u8> {
+  history.save()
+}
+
+test "a user's generic code can save a history" {
+  expect save_any(history_of_kit(1)) == history_of_kit(1).save()
 }
