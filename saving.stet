@@ -46,15 +46,19 @@ pub type LoadRefusal<K: Owned, Time: Owned> =
 pub type Damage = envelope.Damage
 
 pub LoadRefusal<K: Shown + Owned, Time: Shown + Owned> is Shown {
-  fn text(self) -> Text {
-    match self {
-      :damaged(damage) => "{damage}"
-      :later_version(version) =>
-        "the history was saved in version {version} of the format, and this reads {format_version}"
-      :missing_scope(name) => "no test was given for the scope \"{name}\""
-      :wrong_key(key) => "the key function gives a different key to an item saved under {key}"
-      :unchanged(key, time) => "the sameness test sees no change in {key} at {time}"
-    }
+  fn text(self) -> Text { @describe(key => "{key}") }
+}
+
+// Returns the reason in words, even for a key that Stet doesn't print, such as an optional one.
+pub fn LoadRefusal.describe<K: Owned, Time: Shown + Owned>(self, show_key: fn(K) -> Text) -> Text {
+  match self {
+    :damaged(damage) => "{damage}"
+    :later_version(version) =>
+      "the history was saved in version {version} of the format, and this reads {format_version}"
+    :missing_scope(name) => "no test was given for the scope \"{name}\""
+    :wrong_key(key) =>
+      "the key function gives a different key to an item saved under {show_key(key)}"
+    :unchanged(key, time) => "the sameness test sees no change in {show_key(key)} at {time}"
   }
 }
 

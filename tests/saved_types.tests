@@ -40,6 +40,16 @@ test "an item that is itself none comes back as present, under a key that's none
   expect loaded.at(none, 1) is :present(none) and loaded.at(none, 2) is :absent
 }
 
+fn never_none(price: Int?) -> Int? { price else 0 }
+
+test "a refusal can be put in words when its key is optional" {
+  var history = History<Int?, Int?, Int>.new(itself, is_same_optional)
+  history.add(Snapshot { time: 1, items: [none], scope: :everything })
+  expect History<Int?, Int?, Int>.load(history.save(), never_none, is_same_optional) fails refusal
+    and refusal.describe(key => if key is some(price) { "{price}" } else { "nothing" })
+      == "the key function gives a different key to an item saved under nothing"
+}
+
 data Kit is Bytes { parts: List<Kit> }
 
 fn only_key(_kit: Kit) -> Int { 0 }
