@@ -43,11 +43,11 @@ Night 3 only covered the garden department, so the saw's state that night is unk
 
 A time can be a `Date`, a `Moment`, an `Int` or any other ordered type without floats. The history stores `key_of`, `is_same` and any scope function, so they're named functions and not closures.
 
-**A scope** says which keys a snapshot would have listed if they'd been there: `:everything`, `:keys(set)` or `:matching(function)`. `:named(name, function)` covers just what `:matching(function)` does. For a listing that shows nothing by leaving an item out, such as search results, use `:keys(Set())`. A scope tests keys and not items, since a missing item can't be looked at. If you save by a category that isn't in the SKU, make the key `(category, sku)`, and then a move is a disappearance and an appearance. Or pass that category's SKUs as a set. It has to have those that may have gone, since a set of just the listed ones never shows a removal.
+**A scope** says which keys a snapshot would have listed if they'd been there: `:everything`, `:keys(set)` or `:matching(function)`. `:named(name, function)` covers just what `:matching(function)` does, and can be saved. For a listing that shows nothing by leaving an item out, such as search results, use `:keys(Set())`. A scope tests keys and not items, since a missing item can't be looked at. If you save by a category that isn't in the SKU, make the key `(category, sku)`, and then a move is a disappearance and an appearance. Or pass that category's SKUs as a set. It has to have those that may have gone, since a set of just the listed ones never shows a removal.
 
 **Sameness.** A period keeps its first item, and each later sighting is compared with that one, as `is_same(kept, new)`. So the test may have a tolerance, and small changes that add up still begin a new period.
 
-**Refusals.** `add` fails with `:out_of_order(time, latest)` for an older snapshot. Both `add` and `condense` fail with `:conflict(key, time)` if a key has two states at one time. Snapshots may share a time, and may list a key twice, as long as they agree. Of several listings at one time, the first that's a change begins the period.
+**Refusals.** `add` fails with `:out_of_order(time, latest)` for an older snapshot. Both `add` and `condense` fail with `:conflict(key, time)` if a key has two states at one time. One such key refuses the whole of `condense`. Snapshots may share a time, and may list a key twice, as long as they agree. Of several listings at one time, the first that's a change begins the period.
 
 `add` can't go back on an earlier call, which matters if your test has a tolerance. With 500 kept and a tolerance of 1, a call that lists 501 extends the period, so a second call that lists 502 at that same time is refused. Put such listings in one snapshot, or use `condense`.
 
@@ -62,8 +62,92 @@ A time can be a `Date`, a `Moment`, an `Int` or any other ordered type without f
 
 A period spans the gaps between its sightings, so a change that came and went between two snapshots doesn't show.
 
+## Saving and loading
+| Call | What it does |
+|-|-|
+| `history.save()` | Returns the history as bytes, for you to store. |
+| `History<K, Item, Time>.load(saved, key_of, is_same, scopes)` | Gives the history back. `scopes` maps each scope's name to its test, and can be left out if there are none. Names that the history never used are ignored. |
+
+This job adds the listing in tonight.json to yesterday's history, and throws the listing away. On its first night it starts a new history. It's in demo/nightly.stet.
+
+```stet
+import bytes { Bytes }
+import io
+import json { Json }
+import time { Date }
+import you/histories { History, Snapshot }
+
+data Product is Bytes { sku: Text, dollars: Int }
+data Listing is Json { date: Date, is_garden_only: Bool, products: List<Product> }
+
+type Catalog = History<Text, Product, Date>
+
+fn sku_of(product: Product) -> Text { product.sku }
+fn has_same_price(kept: Product, new: Product) -> Bool { kept.dollars == new.dollars }
+fn is_garden(sku: Text) -> Bool { sku.starts_with("garden/") }
+
+fn load_catalog() -> Catalog {
+  // Only a missing file means that it's the first night. Any other failure stops the job.
+  saved = io.read("catalog.history") catch io.Error { reason: :missing, .. } {
+    return Catalog.new(sku_of, has_same_price)
+  }
+
+  Catalog.load(saved, sku_of, has_same_price, Map.of_pairs([("garden", is_garden)]))
+}
+
+fn main() {
+  tonight = json.decode<Listing>(io.read("tonight.json"))
+  var catalog = load_catalog()
+  catalog.add(Snapshot {
+    time: tonight.date,
+    items: tonight.products,
+    scope: if tonight.is_garden_only { :named("garden", is_garden) } else { :everything },
+  })
+
+  io.save("catalog.history", catalog.save())
+  io.remove("tonight.json")  // This comes last, so that a crash can't lose the night.
+}
+```
+
+**Your types** say `is Bytes`. Text, numbers, dates, pairs and optional values need nothing, and nor does a program that never saves. In generic code, ask for `histories.Savable`. To change a type that you've saved, see `stet doc SCHEMAS`. A field that you `skip` isn't saved.
+
+**Name each scope that's a function.** A function can't be saved, yet it still says when a key that turns up later was absent. So `load` needs the test for every name that the history has ever used. If any scope was `:matching`, `save` fails with `:unnamed_scope(time)`, giving the earliest. Its only other refusal is `:too_deep`, for a value of a recursive type that passes the 256 levels that Stet's format can read.
+
+**`load` fails** with one of these, and never repairs a history or returns part of one. Each prints as a sentence. Stet doesn't print an optional, so for such a key call `refusal.describe(show_key)`.
+
+| `LoadRefusal` | When |
+|-|-|
+| `:damaged(damage)` | The bytes aren't a save (`:no_signature`), were cut or added to (`:wrong_size`), or were changed (usually `:wrong_checksum`). Or they're intact, but don't hold your types (`:unreadable`), or have times that overlap, run backward or pass the newest snapshot, or a key with no periods (`:inconsistent`). |
+| `:later_version(version)` | It's an intact save in a later version of the format. |
+| `:missing_scope(name)` | `scopes` has no test for that name. |
+| `:wrong_key(saved_key)` | `key_of` gives a kept item a different key. |
+| `:unchanged(key, time)` | `is_same` calls two neighboring periods the same. The time is the later one's start. |
+
+**Other changes to your functions can't be detected,** and nor can one name that's used for two tests. The history then loads, and treats every snapshot of that name as having had the test that you supply. So give a changed scope a new name, and keep the old one's test. Nor can `load` tell apart types that are written alike, such as a `Date` and an `Int`.
+
+### The format
+| Bytes | What they hold |
+|-|-|
+| 8 | `HISTORY` and a line feed |
+| 4 | The version, which is 1 |
+| 8 | The size of the contents |
+| That many | The contents |
+| 4 | The CRC-32, as in zlib, of all that comes before it |
+
+Those numbers are unsigned and big-endian. Later versions will keep this layout, and only change the contents. The checksum shows accidents, and doesn't stop someone from forging a save.
+
+In version 1 the contents are one record in Stet's binary format (`stet doc BYTES.binary`), written with the versions of your records:
+
+| Field | What it holds |
+|-|-|
+| `timelines` | A map from each key that was listed, or was in a set of keys, to its periods, in the history's order. A period is `{ item, first_seen, last_seen }`, whose `item` is none for an absence. |
+| `coverage` | A list of `{ time, name }` for each full or named snapshot, oldest first. `name` is none for a full one. |
+| `latest` | The newest snapshot's time, or none. |
+
 ## Cost
 A history holds one item for each period, and not one for each sighting. `add` looks at each listed item and each key that the history knows, or with `:keys`, only at the listed items and that set. A new key is also tested against earlier scope functions. So for very many small snapshots, prefer `:keys`. In test/year.stet, 365 nights of 100,000 products made 1.8 million periods in 10 to 20 seconds and 300 MB.
+
+That year's save is 70 MB, where its listings are 1 GB in the same encoding. Loading it, adding a night and saving took 0.6 seconds, against 13 to add every night. `save` copies the periods, so it briefly needs over twice the history's memory.
 
 The history also knows every key that has disappeared. So if keys keep coming and going, the time grows with the square of the number of snapshots. A year of 10,000 products took 0.2 seconds with none replaced, 0.7 with 1% replaced each night, and 25 with 20%.
 
@@ -72,7 +156,7 @@ The history also knows every key that has disappeared. So if keys keep coming an
 - A scope covers all keys, those in its set, or those that its function accepts, and no others.
 - A snapshot leaves alone every key that's outside its scope and isn't listed.
 - Every period begins and ends at a snapshot that saw its state. For an absence, that's one that covered the key and didn't list it.
-- A period's item is the very one that was listed under that key as the period began.
+- A period's item is the very one that was listed under that key as the period began. Where that snapshot repeats the key, it's the snapshot's first change, in both `add` and `condense`.
 - One key's periods never overlap, and no two neighbors are the same by your test.
 
 **Readings**
@@ -94,9 +178,19 @@ The history also knows every key that has disappeared. So if keys keep coming an
 
 Snapshots agree if no key is listed by one and found absent by another at the same time, and where a key is listed more than once at a time, your test calls each listing the same as all of them, itself included.
 
-**Where the proofs stop.** They're checked with Ints for keys, items and times, for any key, sameness and scope functions that return, and they take the standard library's claims as given, including a few that it only assumes. They're about calls that return. No index in the package can be out of range, though `stet add` still counts some guards, since their proofs need the claims.
+**Saving and loading**
+- Given the same functions, whatever was saved loads as the very same history, including the order of its keys. So no later call can tell them apart.
+- Whatever the bytes and functions, a history that loads has no periods that overlap, run backward or end after `latest`, no unchanged neighbors, and no item under another's key. `load` checks that on every call, and the checks are proved to be enough.
+- A save that's cut short, has anything added at its end or has any one byte changed is refused as damaged.
+- `load` gives `:later_version` exactly for an intact save of a later version, with that version.
+- `save` gives `:unnamed_scope` exactly when the history holds such a scope, with the earliest one's time.
+
+**Where the proofs stop.** They're checked with Ints for keys, items and times, for any key, sameness and scope functions that return, and they take the standard library's claims as given, including a few that it only assumes. They're about calls that return. Those about loading take two Maps with the same entries in the same order to be the same. No index in the package can be out of range, though `stet add` still counts some guards, since their proofs need the claims.
 
 **Only tested,** by examples, against a plain model in tests/model.tests, and on a year of nights in test/year.stet:
 - Other types of keys, items and times.
-- That `condense` keeps the first of several changes at one time.
+- Which snapshot's change `condense` keeps, where several share a time. It's the first one given.
+- That `save` accepts every other history, unless it's too deep, and that saving again gives the same bytes.
+- Which refusal `load` gives for intact bytes of this version, and what it names. That includes a scope with no test.
+- The format's exact bytes, and a save's size and speed.
 - The order of `keys` and `all_at`, and the wording of a refusal.
