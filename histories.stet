@@ -251,7 +251,19 @@ fn History.add_tied(edit self, snapshots: [Snapshot<K, Item, Time>], tied: [Int]
       }
     }
 
+    spec before = self
     @add(snapshots[at])
+
+    // Without this step, `rests_on` needs a long search.
+    prove every key: K {
+      every place, period in @known(key) {
+        if place >= before.known(key).size {
+          @first_differs(snapshots[at].items, key, @known(key).get(place - 1)?.item, period.item)
+        } else {
+          identical(@known(key).get(place - 1)?.item, before.known(key).get(place - 1)?.item)
+        }
+      }
+    }
   }
 }
 
