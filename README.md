@@ -190,7 +190,8 @@ Snapshots agree if no key is listed by one and found absent by another at the sa
 **Only tested,** by examples, against a plain model in tests/model.tests, and on a year of nights in test/year.stet:
 - Other types of keys, items and times.
 - Which snapshot's change `condense` keeps, where several share a time. It's the first one given.
-- That `save` accepts every other history, unless it's too deep, and that saving again gives the same bytes.
+- That a history remembers each scope's name, or its lack of one.
+- That `save` accepts every history with no unnamed scope, unless it's too deep, and that saving again gives the same bytes.
 - Which refusal `load` gives for intact bytes of this version, and what it names. That includes a scope with no test.
 - The format's exact bytes, and a save's size and speed.
 - The order of `keys` and `all_at`, and the wording of a refusal.
