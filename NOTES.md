@@ -1,10 +1,10 @@
 # Notes
 
 ## Open questions
-- Is it acceptable that a program which takes a `Scope` apart, by a `match` with no `else`, needs one more arm? A named scope is a new case, so the compiler asks for it. A name on `Snapshot` would break patterns on that record in the same way. Programs that only make scopes, or call `covers`, work as they stand.
+None.
 
 ## Rules that must always hold
-1. Reading the history at a snapshot's time gives back what that snapshot covered: each item that it listed, up to my sameness test, and as absent each key in its scope that it didn't list.
+1. Reading the history at a snapshot's time gives back what that snapshot covered: each item that it listed, up to my sameness test, and as absent each key in its scope that it didn't list. After a correction, a period's corrected item counts as what was listed throughout that period.
 2. An item outside a partial snapshot's scope is never treated as removed.
 3. One key's periods never overlap.
 4. Unchanged neighbors are always joined.
@@ -15,10 +15,15 @@
 9. Whatever bytes and functions are given, a history that loads has no overlapping periods and no unchanged neighbors.
 10. Loading never crashes, repairs or returns part of a history. It refuses a save that's cut short, has anything added or has any one byte changed.
 11. Where a snapshot repeats a key, a period that it begins keeps that snapshot's first change.
+12. After a correction, wherever a key read as present, it reads as that item corrected, up to my sameness test. Wherever it read as absent, it still does.
+13. A correction never moves an item to another key. One that would is refused whole.
+14. A correction that's refused changes nothing.
 
 ## Other rules
 - An item that's listed outside its snapshot's scope counts as seen.
 - A key that was covered but never listed has one period of absence and no boundaries.
-- An item that the sameness test says differs from itself, as with a NaN, begins a new period at each sighting, and can't be listed twice at one time.
+- An item that the sameness test says differs from itself, as with a NaN, begins a new period at each sighting, and can't be listed twice at one time. A correction that makes such an item doesn't split its period.
 - A scope's name is any text, even an empty one, and is compared exactly. A snapshot that was refused doesn't count as using its scope, named or not.
 - Saving is refused if an item of a recursive type is nested more deeply than Stet's format can read back.
+- Neighbors that a correction makes the same are joined, by rule 4. The joined period keeps its first corrected item, and the next period is compared with that one.
+- A correction is called once for each kept item, with the start that its period had before any joining. An item that would move refuses it, even if that item's period would have been joined to the one before.
