@@ -3,7 +3,7 @@
 
 pub module
 
-part saving, savable, proofs/instance, proofs/rules
+part correcting, saving, savable, proofs/instance, proofs/rules
 
 import bytes { Anywhere, Bytes }
 import ./boundaries

@@ -111,6 +111,36 @@ pub fn find_unchanged<Item: Owned, Time: Owned>(
   none
 }
 
+// Returns the periods with their items corrected. Some neighbors may then be the same.
+pub fn correct_each<Item: Owned, Time: Owned + Copy>(
+  periods: [Period<Item, Time>],
+  correction: fn(Item, Time) -> Item,
+) -> List<Period<Item, Time>> {
+  periods.map(period => Period {
+    item: if period.item is some(item) { some(correction(item, period.first_seen)) } else { none },
+    first_seen: period.first_seen,
+    last_seen: period.last_seen,
+  })
+}
+
+// Joins each run of periods that are the same as the run's first, and keeps that one's item. As in
+// `next_step`, comparing with the latest would let small changes add up.
+pub fn join_unchanged<Item: Owned + Copy, Time: Ordered + Owned + Copy>(
+  take periods: List<Period<Item, Time>>,
+  is_same: fn(Item, Item) -> Bool,
+) -> List<Period<Item, Time>> {
+  var joined = List<Period<Item, Time>>()
+  for period in take periods {
+    if joined.last() is some(last) and agrees(last.item, period.item, is_same) {
+      joined[joined.size - 1].last_seen = period.last_seen
+    } else {
+      joined.push(period)
+    }
+  }
+
+  joined
+}
+
 // The claims are written in terms of these definitions, which are never compiled.
 
 // No period ends before it begins, and each begins after all the earlier ones have ended.

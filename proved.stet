@@ -13,8 +13,10 @@ pub fn call_everything(
   time: Int,
   saved: [u8],
   scopes: Map<Text, fn(Int) -> Bool>,
+  correction: fn(Int, Int) -> Int,
 ) {
-  history = histories.condense(snapshots, key_of, is_same)
+  var history = histories.condense(snapshots, key_of, is_same)
+  history.correct(correction)
   _ = (history.periods(key), history.boundaries(key), history.all_at(time))
   _ = (history.save(), History<Int, Int, Int>.load(saved, key_of, is_same, scopes))
 }
