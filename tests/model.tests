@@ -375,3 +375,111 @@ test "loading with another sameness test is refused just when it would join two 
       and joined.has(day)
   }
 }
+
+// The new price goes by the old one and by whether the period began on an odd day. One product may
+// also be given another SKU, in the period that began on one day.
+data Correction { prices: [[Cents; 4]; 2], moved: (Sku, Day)? }
+
+fn Correction.price_of(self, product: Product, first_seen: Int) -> Cents {
+  @prices[first_seen % 2][product.cents]
+}
+
+fn Correction.apply(self, product: Product, first_seen: Int) -> Product {
+  is_moved = @moved is some((sku, day)) and sku == product.sku and day == first_seen
+  Product {
+    sku: if is_moved { product.sku + 1 } else { product.sku },
+    cents: @price_of(product, first_seen),
+  }
+}
+
+// Returns the nights as if each listing had been its run's corrected item.
+fn relisted(nights: [Night], correction: Correction, sameness: Sameness) -> List<Night> {
+  nights.map(night => Night {
+    ..night,
+    prices: night.prices.map(((sku, _)) => {
+      runs = runs_of(sightings_of(nights, sku), sameness)
+      run = runs.last_where(found => found.first_seen <= night.day) else panic("it was sighted")
+      (sku, correction.price_of(run.item else panic("it was listed"), run.first_seen))
+    }),
+  })
+}
+
+// Makes a correction, checks its rules by what reads back, and returns whether it was accepted.
+fn correct_and_check(edit catalog: Catalog, correction: Correction, sameness: Sameness) -> Bool {
+  before = catalog
+  if correction.moved is some((sku, day))
+      and before.periods(sku).any(run => run.first_seen == day and run.item is not none) {
+    expect catalog.correct((product, start) => correction.apply(product, start)) fails refusal
+      and refusal == :moves_item(sku, day)
+    expect catalog == before and catalog.keys() == before.keys()
+    return false
+  }
+
+  catalog.correct((product, start) => correction.apply(product, start))
+  expect catalog.keys() == before.keys() and catalog.latest == before.latest
+  for sku in skus {
+    for run in before.periods(sku) {
+      for day in run.first_seen..=run.last_seen {
+        if run.item is some(product) {
+          right = correction.apply(product, run.first_seen)
+          expect catalog.at(sku, day) is :present(kept)
+            and (kept == right or is_same(kept, right, sameness))
+        } else {
+          expect catalog.at(sku, day) == :absent
+        }
+      }
+    }
+
+    runs = catalog.periods(sku)
+    for at in 1..runs.size {
+      expect not is_same_state(runs[at - 1].item, runs[at].item, sameness)
+    }
+  }
+
+  true
+}
+
+test "a corrected history goes on as if the corrected items had been listed" (
+  steps: List<(Night, Correction?)>,
+) {
+  // The other tests say that an item differs from itself, so listing it again would split its run.
+  sameness: Sameness = each(:same_price, :within_a_cent, :no_dearer)
+  var catalog = Catalog.new(sku_of, is_same(_, _, sameness)), accepted = List<Night>()
+  for (given, maybe_correction) in steps.sorted_by(step => step.0.day) {
+    night = Night { ..given, prices: Map.of_pairs(given.prices).into_list() }
+    refusals = refusals_of(night, accepted, sameness)
+    if refusal_on_adding(edit catalog, night) is some(refusal) {
+      expect refusals.has(refusal)
+    } else {
+      expect refusals.is_empty()
+      accepted.push(night)
+    }
+
+    correction = maybe_correction else continue
+    if correct_and_check(edit catalog, correction, sameness) {
+      accepted = relisted(accepted, correction, sameness)
+    }
+
+    // This also compares the functions and the past scopes.
+    expect catalog == histories.condense(accepted.map(snapshot_of), sku_of, is_same(_, _, sameness))
+  }
+
+  expect_agreement(catalog, accepted, sameness)
+}
+
+test "corrections keep their rules under any sameness test, and the history still loads" (
+  prices: [Cents?; 12],
+  corrections: [Correction; 3],
+) {
+  sameness = each(Sameness.all)
+  var catalog = Catalog.new(sku_of, is_same(_, _, sameness))
+  for day, price in prices {
+    listed: List<(Sku, Cents)> = if price is some(cents) { [(0, cents)] } else { [] }
+    catalog.add(snapshot_of(Night { day, prices: listed, portion: :department(0) }))
+  }
+
+  for correction in corrections {
+    _ = correct_and_check(edit catalog, correction, sameness)
+    expect reloaded(catalog, sameness) == catalog
+  }
+}
