@@ -1,6 +1,7 @@
 // Builds the history of a catalog that was saved every night for a year, and then checks that it
 // gives back every night, a product at a time, and some nights whole. It also checks that a save is
-// small, and quick to carry on from. An argument, if there is one, is the number of products.
+// small, and quick to carry on from, and that the whole year can be corrected. An argument, if
+// there is one, is the number of products.
 import bytes { Bytes }
 import histories { History, Reading, Snapshot }
 
@@ -67,6 +68,20 @@ fn nightly_job(saved: [u8], tonight: Snapshot<Text, Product, Int>) -> List<u8> {
   history.save()
 }
 
+// This makes about half of the price changes vanish, so their periods have to be joined.
+fn rounded(product: Product) -> Product { Product { ..product, cents: product.cents.round_up(2) } }
+
+// Makes the history that there would have been if the listings had been rounded.
+fn rounded_year(products: Int) -> History<Text, Product, Int> {
+  var history = History<Text, Product, Int>.new(sku_of, is_same)
+  for night in 0..nights {
+    snapshot = snapshot_on(night, products)
+    history.add(Snapshot { ..snapshot, items: snapshot.items.map(rounded) })
+  }
+
+  history
+}
+
 fn main() -> u8 {
   requested: Int? = if Env.args().first() is some(arg) { arg.to_int() } else { 20_000 }
   products = requested else {
@@ -128,6 +143,14 @@ fn main() -> u8 {
 
   if saved.size * 10 >= listings_size or job_time * 2 >= adding {
     Log.line("a save should take under a tenth of the space, and a night under half of the time")
+    return 1
+  }
+
+  correction_start = Clock.monotonic()
+  history.correct((product, _) => rounded(product))
+  Console.print("Correcting every price took {Clock.monotonic() - correction_start}")
+  if history.save() != rounded_year(products).save() {
+    Log.line("correcting the history differs from correcting the listings")
     return 1
   }
 
