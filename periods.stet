@@ -116,6 +116,8 @@ pub fn correct_each<Item: Owned, Time: Owned + Copy>(
   periods: [Period<Item, Time>],
   correction: fn(Item, Time) -> Item,
 ) -> List<Period<Item, Time>> {
+  claim identical(result[..], each_corrected(periods, correction))
+
   periods.map(period => Period {
     item: if period.item is some(item) { some(correction(item, period.first_seen)) } else { none },
     first_seen: period.first_seen,
@@ -129,8 +131,19 @@ pub fn join_unchanged<Item: Owned + Copy, Time: Ordered + Owned + Copy>(
   take periods: List<Period<Item, Time>>,
   is_same: fn(Item, Item) -> Bool,
 ) -> List<Period<Item, Time>> {
+  claim are_joined(result, is_same)
+  claim if never_overlap(old periods) {
+    never_overlap(result) and is_joined_from(result, old periods, is_same)
+  }
+
   var joined = List<Period<Item, Time>>()
-  for period in take periods {
+  for at, period in take periods {
+    invariant are_joined(joined, is_same)
+    invariant identical(joined.last()?.last_seen, (old periods).get(at - 1)?.last_seen)
+    invariant if never_overlap(old periods) {
+      never_overlap(joined) and is_joined_from(joined, (old periods)[..at], is_same)
+    }
+
     if joined.last() is some(last) and agrees(last.item, period.item, is_same) {
       joined[joined.size - 1].last_seen = period.last_seen
     } else {
@@ -288,4 +301,43 @@ pub spec fn only_grew<Item: Owned, Time: Ordered + Owned>(
       and after[at].first_seen == period.first_seen
       and after[at].last_seen >= period.last_seen
   }
+}
+
+// The same periods, each with its item corrected for the time at which it began.
+pub spec fn each_corrected<Item: Owned, Time: Owned + Copy>(
+  periods: [Period<Item, Time>],
+  correction: fn(Item, Time) -> Item,
+) -> [Period<Item, Time>] {
+  periods.map(period => {
+    if period.item is some(item) {
+      Period { ..period, item: some(correction(item, period.first_seen)) }
+    } else {
+      period
+    }
+  })
+}
+
+// Whether each part lies within a joined period that it either begins or is the same as, and each
+// joined period has the start and the very item of one part, and the end of one.
+pub spec fn is_joined_from<Item: Owned, Time: Ordered + Owned>(
+  joined: [Period<Item, Time>],
+  parts: [Period<Item, Time>],
+  is_same: fn(Item, Item) -> Bool,
+) -> Bool {
+  (every piece in parts {
+    any whole in joined {
+      whole.first_seen <= piece.first_seen
+        and piece.last_seen <= whole.last_seen
+        and if whole.first_seen == piece.first_seen {
+          identical(whole.item, piece.item)
+        } else {
+          is_same_state(whole.item, piece.item, is_same)
+        }
+    }
+  })
+    and every whole in joined {
+      (any first in parts {
+        first.first_seen == whole.first_seen and identical(first.item, whole.item)
+      }) and any last in parts { last.last_seen == whole.last_seen }
+    }
 }
