@@ -72,6 +72,41 @@ pub proof fn damaged_save_is_refused(
   envelope.damage_shows(damaged, saved)
 }
 
+// After a correction, a key that read as present reads as that item corrected, up to the sameness
+// test. It reads as absent just where it did.
+fn correction_reads_back(
+  history: History<Int, Int, Int>,
+  correction: fn(Int, Int) -> Int,
+  key: Int,
+  time: Int,
+) -> Reading<Int, Int> {
+  claim if succeeds { (result is :absent) == (history.at(key, time) is :absent) }
+  claim if succeeds and history.at(key, time) is :present(item) {
+    result is :present(kept) and any period in history.periods(key) {
+      period.first_seen <= time <= period.last_seen
+        and periods.stands_for(kept, correction(item, period.first_seen), history.is_same)
+    }
+  }
+
+  var corrected = copy history
+  corrected.correct(correction)
+  corrected.at(key, time)
+}
+
+// A correction never loses a key or adds one.
+fn correction_keeps_keys(
+  history: History<Int, Int, Int>,
+  correction: fn(Int, Int) -> Int,
+) -> List<Int> {
+  claim if succeeds {
+    every key: Int { result.has(key) == history.keys().has(key) }
+  }
+
+  var corrected = copy history
+  corrected.correct(correction)
+  corrected.keys()
+}
+
 spec fn is_inside(time: Int, boundary: Boundary<Int, Int>) -> Bool {
   time < boundary.new_first_seen
     and if boundary.old_last_seen is some(last_seen) { last_seen < time } else { true }
