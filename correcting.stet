@@ -56,10 +56,18 @@ pub fn History.correct(edit self, correction: fn(Item, Time) -> Item)
       timelines.has(done) == (@timelines.has(done) and not _rest.has(done))
     }
 
+    // This one mustn't mention `correction`. An importer with `must not panic` proves it again, and
+    // its correction may have effects, which a claim can't call.
     invariant every done, joined in timelines {
       periods.never_overlap(joined)
         and periods.are_joined(joined, @is_same)
-        and periods.all_have_key(periods.each_corrected(@known(done), correction), done, @key_of)
+        and periods.all_end_by(joined, @latest)
+        and periods.all_have_key(joined, done, @key_of)
+        and not joined.is_empty()
+    }
+
+    invariant every done, joined in timelines {
+      periods.all_have_key(periods.each_corrected(@known(done), correction), done, @key_of)
         and periods.is_joined_from(
           joined,
           periods.each_corrected(@known(done), correction),

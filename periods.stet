@@ -116,6 +116,12 @@ pub fn correct_each<Item: Owned, Time: Owned + Copy>(
   periods: [Period<Item, Time>],
   correction: fn(Item, Time) -> Item,
 ) -> List<Period<Item, Time>> {
+  // Unlike the next claim, this can be proved of a correction that has effects.
+  claim result.size == periods.size and every at, period in periods {
+    identical(result[at].first_seen, period.first_seen)
+      and identical(result[at].last_seen, period.last_seen)
+  }
+
   claim identical(result[..], each_corrected(periods, correction))
 
   periods.map(period => Period {
