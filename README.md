@@ -62,6 +62,24 @@ A time can be a `Date`, a `Moment`, an `Int` or any other ordered type without f
 
 A period spans the gaps between its sightings, so a change that came and went between two snapshots doesn't show.
 
+## Correcting it
+`history.correct(correction)` replaces every kept item with `correction(item, first_seen)`, where `first_seen` is the start of its period. That includes the items of products that have disappeared. The correction can be a closure, since it isn't remembered, or applied to later snapshots. In the first example, with `var history`:
+
+```stet
+// The prices that were first seen on night 4 had $4 of postage in them.
+history.correct((product, first_seen) => {
+  if first_seen == 4 { Product { ..product, dollars: product.dollars - 4 } } else { product }
+})
+```
+```text
+$20 from night 1 to night 4
+```
+From then on the corrected item counts as what was listed, and later snapshots are compared with it. **Neighbors that become the same are joined,** as the saw's two periods were, and only the first one's item is kept. No later correction can part them. Absences, the keys and their order, `latest` and your functions stay as they were.
+
+**Only a period's first item was kept, so a correction can't bring back a change that your sameness test passed over.** Nor does it reach an earlier save, so if you remove something private, replace those too.
+
+If any item would get another key, `correct` changes nothing, and fails with the `CorrectionRefusal` `:moves_item(key, first_seen)`, giving that item's old key and its period's start. It prints as a sentence, and for an optional key it has `describe(show_key)`.
+
 ## Saving and loading
 | Call | What it does |
 |-|-|
@@ -149,6 +167,8 @@ A history holds one item for each period, and not one for each sighting. `add` l
 
 That year's save is 70 MB, where its listings are 1 GB in the same encoding. Loading it, adding a night and saving took 0.6 seconds, against 13 to add every night. `save` copies the periods, so it briefly needs over twice the history's memory.
 
+Correcting every price in that year took 0.2 seconds. `correct` keeps the old periods until all the new ones are ready, so it briefly needs memory for both.
+
 The history also knows every key that has disappeared. So if keys keep coming and going, the time grows with the square of the number of snapshots. A year of 10,000 products took 0.2 seconds with none replaced, 0.7 with 1% replaced each night, and 25 with 20%.
 
 ## What's proved
@@ -178,6 +198,14 @@ The history also knows every key that has disappeared. So if keys keep coming an
 
 Snapshots agree if no key is listed by one and found absent by another at the same time, and where a key is listed more than once at a time, your test calls each listing the same as all of them, itself included.
 
+**Corrections**
+- Wherever a key read as present, it reads as that item corrected for its period's start, or as one that your test calls the same. It reads as absent just where it did before.
+- Every period begins where an old one began, with that one's very item corrected, and ends where an old one ended. Periods still never overlap, and no two neighbors are the same.
+- `keys` gives the same keys, and `latest`, your functions and the past scopes are unchanged.
+- A correction is refused exactly when it would give some kept item another key. The refusal names such an item's old key and its period's start, and nothing is changed.
+
+What's said above of the items that snapshots listed holds until they're corrected. Each correction's guarantees are about the history just before it, so with a tolerance, several in a row can add up to more than it.
+
 **Saving and loading**
 - Given the same functions, whatever was saved loads as the very same history, including the order of its keys. So no later call can tell them apart.
 - Whatever the bytes and functions, a history that loads has no periods that overlap, run backward or end after `latest`, no unchanged neighbors, and no item under another's key. `load` checks that on every call, and the checks are proved to be enough.
@@ -185,7 +213,7 @@ Snapshots agree if no key is listed by one and found absent by another at the sa
 - `load` gives `:later_version` exactly for an intact save of a later version, with that version.
 - `save` gives `:unnamed_scope` exactly when the history holds such a scope, with the earliest one's time.
 
-**Where the proofs stop.** They're checked with Ints for keys, items and times, for any key, sameness and scope functions that return, and they take the standard library's claims as given, including a few that it only assumes. They're about calls that return. Those about loading take two Maps with the same entries in the same order to be the same. No index in the package can be out of range, though `stet add` still counts some guards, since their proofs need the claims.
+**Where the proofs stop.** They're checked with Ints for keys, items and times, for any key, sameness and scope functions that return, and any correction that returns and has no effects. They take the standard library's claims as given, including a few that it only assumes. They're about calls that return. Those about loading take two Maps with the same entries in the same order to be the same. No index in the package can be out of range, though `stet add` still counts some guards, since their proofs need the claims.
 
 **Only tested,** by examples, against a plain model in tests/model.tests, and on a year of nights in test/year.stet:
 - Other types of keys, items and times.
@@ -194,4 +222,5 @@ Snapshots agree if no key is listed by one and found absent by another at the sa
 - That `save` accepts every history with no unnamed scope, unless it's too deep, and that saving again gives the same bytes.
 - Which refusal `load` gives for intact bytes of this version, and what it names. That includes a scope with no test.
 - The format's exact bytes, and a save's size and speed.
-- The order of `keys` and `all_at`, and the wording of a refusal.
+- That a corrected history goes on just like one made from corrected listings, and that a correction is called once for each kept item.
+- The order of `keys` and `all_at`, before and after a correction, and the wording of a refusal.
