@@ -191,7 +191,8 @@ The history also knows every key that has disappeared. So if keys keep coming an
 - Between a boundary's two times the key reads as `:unknown`, and no snapshot there listed or covered it.
 
 **Refusals**
-- `add` refuses a snapshot exactly when it's older than the newest, or a sighting in it differs from the state that's kept for its key at that same time. The refusal names those two times, or such a key and the time. A refused snapshot changes nothing.
+- `add` refuses a snapshot exactly when it's older than the newest, or gives a key two states at one time. A key has two if a sighting differs from what an earlier call settled for that time, or from the key's first change in the same snapshot.
+- The refusal names the two times, or such a key and the time. A refused snapshot changes nothing.
 - Snapshots at different times that repeat no key are accepted: by `condense` in any order, and by `add` in order of time.
 - At a new time, `add` accepts a repeated key as long as its listings agree.
 - `condense` also accepts snapshots that share a time, such as one for each department, and repeated keys, as long as they agree. If it refuses, it names a key and a time at which they don't.
@@ -204,16 +205,20 @@ Snapshots agree if no key is listed by one and found absent by another at the sa
 - `keys` gives the same keys, and `latest`, your functions and the past scopes are unchanged.
 - A correction is refused exactly when it would give some kept item another key. The refusal names such an item's old key and its period's start, and nothing is changed.
 
-What's said above of the items that snapshots listed holds until they're corrected. Each correction's guarantees are about the history just before it, so with a tolerance, several in a row can add up to more than it.
+After a correction, readings are only proved to match the items that were kept just before it, and not the original listings. So if your test has a tolerance, joining periods can leave a reading further than that from what was listed, even on a night whose item you didn't alter. Each further correction can add to the difference.
 
 **Saving and loading**
-- Given the same functions, whatever was saved loads as the very same history, including the order of its keys. So no later call can tell them apart.
+- Given the same functions, whatever was saved loads as the very same history, including the order of its keys. So no later call can tell them apart. Some types of item break this rule, as the next list says.
 - Whatever the bytes and functions, a history that loads has no periods that overlap, run backward or end after `latest`, no unchanged neighbors, and no item under another's key. `load` checks that on every call, and the checks are proved to be enough.
 - A save that's cut short, has anything added at its end or has any one byte changed is refused as damaged.
 - `load` gives `:later_version` exactly for an intact save of a later version, with that version.
 - `save` gives `:unnamed_scope` exactly when the history holds such a scope, with the earliest one's time.
 
-**Where the proofs stop.** They're checked with Ints for keys, items and times, for any key, sameness and scope functions that return, and any correction that returns and has no effects. They take the standard library's claims as given, including a few that it only assumes. They're about calls that return. Those about loading take two Maps with the same entries in the same order to be the same. No index in the package can be out of range, though `stet add` still counts some guards, since their proofs need the claims.
+**Where the proofs stop**
+- They're checked with Ints for keys, items and times. They hold for any key, sameness and scope functions, and any correction that has no effects.
+- An item of another type may not load as it was saved, and `save` doesn't check. A field that you `skip` is lost, so `load` refuses the whole save if that makes two neighbors the same. It also refuses one that holds a `json.Tree` over 100 levels deep. With such types, try loading a new save before you replace the old one.
+- They're about calls that return, and so don't rule out a panic. Indexes are proved to be in range, except in `correct`, where that's only tested. `stet add` still counts some proved ones as guards that could panic.
+- They trust what the standard library claims, some of which is only assumed. Those about loading also assume that two Maps are the same if they have the same entries in the same order.
 
 **Only tested,** by examples, against a plain model in tests/model.tests, and on a year of nights in test/year.stet:
 - Other types of keys, items and times.
