@@ -71,7 +71,7 @@ The listing has to arrive during the run, which took 50 ms here, and takes about
 These follow from limits that README.md gives, but could hurt a user. Each was tried.
 1. **One name for two scopes makes a save give wrong answers, with no warning.** Add an empty snapshot with `:named("dept", is_in_department(_, "garden/"))` on night 1, and one with the same name for `"tools/"` on night 2. `add` and `save` accept both. Load it with the tools test. On night 1, tools/saw now reads as absent, though that night didn't cover it, and garden/hose has gone from absent to unknown. README.md says that this can't be detected, but Stet can compare stored functions with `==`. Should `add` or `save` refuse it?
 2. **A saved history can't be loaded once its sameness test is loosened, or a field that the test read is dropped.** With `a == b`, list the saw at 20 with the note "a" and then "b", and save. `load` fails with `:unchanged("saw", 2)` if the test now compares only prices, or if `note` has been `removed` as `stet doc SCHEMAS` allows. It loads if the old program first empties every note by a correction, but that loses the notes, and README.md doesn't mention it. Should there be a way to change the test? This is close to point 1 of the review above.
-3. **One `add` can take minutes after many small named snapshots.** Add a snapshot of one product with the same `:named` scope for every five minutes of a year, and then the first full listing, of 100,000 products. That last call took 28 seconds. With one for every minute, it was stopped after 5 minutes. With no earlier snapshots it takes under a second. README.md advises `:keys` for very many small snapshots, but that can't be done afterward. Is that enough?
+3. **One `add` can take minutes after many small named snapshots.** Add a snapshot of one product with the same `:named` scope for every five minutes of a year, and then the first full listing, of 100,000 products. That last call took 28 seconds. With one for every minute, it took six and a half minutes. With no earlier snapshots it takes under a second. README.md advises `:keys` for very many small snapshots, but that can't be done afterward. Is that enough?
 
 ### What's called proved
 In a scratch copy, `stet prove` didn't pass with any of 11 slips. Four were bad indexes, in `load`, `at`, `keys` and the envelope. Four were in `correct`: the wrong time, the sameness test's arguments swapped, a long timeline's keys left unchecked, and a large history left uncorrected. Three were in saving and loading: a scope's name dropped, a large save refused, and those arguments swapped.
