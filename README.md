@@ -208,7 +208,7 @@ Snapshots agree if no key is listed by one and found absent by another at the sa
 After a correction, readings are only proved to match the items that were kept just before it, and not the original listings. So if your test has a tolerance, joining periods can leave a reading further than that from what was listed, even on a night whose item you didn't alter. Each further correction can add to the difference.
 
 **Saving and loading**
-- Given the same functions, whatever was saved loads as the very same history, including the order of its keys. So no later call can tell them apart. Some types of item break this rule, as the next list says.
+- Given the same types and functions, whatever was saved loads as the very same history, including the order of its keys. So no later call can tell them apart. The exceptions are under "Where the proofs stop".
 - Whatever the bytes and functions, a history that loads has no periods that overlap, run backward or end after `latest`, no unchanged neighbors, and no item under another's key. `load` checks that on every call, and the checks are proved to be enough.
 - A save that's cut short, has anything added at its end or has any one byte changed is refused as damaged.
 - `load` gives `:later_version` exactly for an intact save of a later version, with that version.
@@ -217,7 +217,8 @@ After a correction, readings are only proved to match the items that were kept j
 **Where the proofs stop**
 - They're checked with Ints for keys, items and times. They hold for any key, sameness and scope functions, and any correction that has no effects.
 - An item of another type may not load as it was saved, and `save` doesn't check. A field that you `skip` is lost, so `load` refuses the whole save if that makes two neighbors the same. It also refuses one that holds a `json.Tree` over 100 levels deep. With such types, try loading a new save before you replace the old one.
-- They're about calls that return, and so don't rule out a panic. Indexes are proved to be in range, except in `correct`, where that's only tested. `stet add` still counts some proved ones as guards that could panic.
+- A save holds only a scope's name. If you gave two different tests the same name, the history still loads, but a key can then read as absent at a time when no snapshot covered it.
+- The proofs are about calls that return, and so don't rule out a panic. Indexes are proved to be in range, except in `correct`, where that's only tested. `stet add` still counts some proved ones as guards that could panic.
 - They trust what the standard library claims, some of which is only assumed. Those about loading also assume that two Maps are the same if they have the same entries in the same order.
 
 **Only tested,** by examples, against a plain model in tests/model.tests, and on a year of nights in test/year.stet:
