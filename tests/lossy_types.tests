@@ -1,0 +1,79 @@
+// Saves histories whose types don't always read back as they were written.
+import bytes { Bytes }
+import histories { History, Period, Snapshot }
+
+data Product { sku: Text, dollars: Int, views: Int = 0 }
+Product is Bytes { skip views }
+
+type Catalog = History<Text, Product, Int>
+
+fn sku_of(product: Product) -> Text { product.sku }
+fn sku_and_views(product: Product) -> Text { "{product.sku}/{product.views}" }
+fn is_equal(a: Product, b: Product) -> Bool { a == b }
+fn has_same_price(a: Product, b: Product) -> Bool { a.dollars == b.dollars }
+
+fn saw(dollars: Int, views: Int) -> Product { Product { sku: "tools/saw", dollars, views } }
+
+// Lists one product on each night, from night 1.
+fn catalog_of(
+  products: [Product],
+  take key_of: fn(Product) -> Text,
+  take is_same: fn(Product, Product) -> Bool,
+) -> Catalog {
+  var catalog = Catalog.new(key_of, is_same)
+  for at, product in products {
+    catalog.add(Snapshot { time: at + 1, items: [product], scope: :everything })
+  }
+
+  catalog
+}
+
+fn period(item: Product, first_seen: Int, last_seen: Int) -> Period<Product, Int> {
+  Period { item, first_seen, last_seen }
+}
+
+test "a history isn't saved if only a skipped field parts two periods, but can still be added to" {
+  var catalog = catalog_of([saw(20, 1), saw(20, 2)], sku_of, is_equal)
+  expect catalog.save() fails _
+  expect catalog.periods("tools/saw") == [period(saw(20, 1), 1, 1), period(saw(20, 2), 2, 2)]
+
+  catalog.add(Snapshot { time: 3, items: [saw(20, 2)], scope: :everything })
+  expect catalog.latest == 3
+}
+
+test "a skipped field is just left out if the save loads without it" {
+  changed = catalog_of([saw(20, 1), saw(24, 2)], sku_of, is_equal).save()
+  expect Catalog.load(changed, sku_of, is_equal).periods("tools/saw")
+    == [period(saw(20, 0), 1, 1), period(saw(24, 0), 2, 2)]
+
+  unchanged = catalog_of([saw(20, 1), saw(20, 2)], sku_of, has_same_price).save()
+  expect Catalog.load(unchanged, sku_of, has_same_price).periods("tools/saw")
+    == [period(saw(20, 0), 1, 2)]
+}
+
+test "a key that reads a skipped field is only saved if the field has its default" {
+  expect catalog_of([saw(20, 1)], sku_and_views, has_same_price).save() fails _
+
+  saved = catalog_of([saw(20, 0)], sku_and_views, has_same_price).save()
+  expect Catalog.load(saved, sku_and_views, has_same_price).periods("tools/saw/0")
+    == [period(saw(20, 0), 1, 1)]
+}
+
+data Sales { sold: Int, views: Int = 0 } where sold <= views
+Sales is Bytes { skip views }
+
+fn key_of_sales(_sales: Sales) -> Int { 0 }
+fn is_same_sales(a: Sales, b: Sales) -> Bool { a == b }
+
+fn history_of_sales(sales: Sales) -> History<Int, Sales, Int> {
+  histories.condense(
+    [Snapshot { time: 1, items: [sales], scope: :everything }],
+    key_of_sales,
+    is_same_sales,
+  )
+}
+
+test "an item isn't saved if its type's rule needs a skipped field" {
+  expect history_of_sales(Sales { sold: 1, views: 2 }).save() fails _
+  _ = history_of_sales(Sales { sold: 0, views: 2 }).save()
+}
