@@ -59,6 +59,51 @@ test "a key that reads a skipped field is only saved if the field has its defaul
     == [period(saw(20, 0), 1, 1)]
 }
 
+type Few = Int where 0 <= it <= 2
+
+fn has_no_more_views(kept: Product, new: Product) -> Bool { new.views <= kept.views }
+fn has_more_views(kept: Product, new: Product) -> Bool { new.views > kept.views }
+
+fn without_views(periods: [Period<Product, Int>]) -> List<Period<Product, Int>> {
+  periods.map(found => Period {
+    ..found,
+    item: found.item.map(item => Product { ..item, views: 0 }),
+  })
+}
+
+test "whatever the functions read, a history is saved just when it's a history without its views" (
+  nights: List<(Few, Few, Few)>,
+) {
+  key_of: fn(Product) -> Text = each(sku_of, sku_and_views)
+  is_same: fn(Product, Product) -> Bool =
+    each(is_equal, has_same_price, has_no_more_views, has_more_views)
+  products = nights.map(((sku, dollars, views)) => Product { sku: "{sku}", dollars, views })
+  catalog = catalog_of(products, key_of, is_same)
+
+  var keeps_rules = true
+  for key in catalog.keys() {
+    var before: Product? = none
+    for found in without_views(catalog.periods(key)) {
+      if found.item is some(item)
+          and (key_of(item) != key or (before is some(kept) and is_same(kept, item))) {
+        keeps_rules = false
+      }
+
+      before = found.item
+    }
+  }
+
+  if keeps_rules {
+    loaded = Catalog.load(catalog.save(), key_of, is_same)
+    expect loaded.keys() == catalog.keys()
+    for key in catalog.keys() {
+      expect loaded.periods(key) == without_views(catalog.periods(key))
+    }
+  } else {
+    expect catalog.save() fails _
+  }
+}
+
 data Sales { sold: Int, views: Int = 0 } where sold <= views
 Sales is Bytes { skip views }
 
