@@ -11,13 +11,14 @@ None.
 5. A boundary carries the last time that the old state was seen and the first time that the new one was. The history doesn't guess what held between the two.
 6. A snapshot that's refused changes nothing.
 7. `condense` accepts snapshots that agree, in any order, even if they share a time. So does `add`, unless one is out of order, or differs from what an earlier call settled for its time.
-8. Given the same functions, whatever was saved loads, and can't be told from the original: every answer is the same, including the order of keys, and stays so after any further snapshots, accepted or refused.
+8. Given the same functions, whatever was saved loads, and can't be told from the original: every answer is the same, including the order of keys, and stays so after any further snapshots, accepted or refused. The exception is a part of an item that its type doesn't save, which is left out.
 9. Whatever bytes and functions are given, a history that loads has no overlapping periods and no unchanged neighbors.
 10. Loading never crashes, repairs or returns part of a history. It refuses a save that's cut short, has anything added or has any one byte changed.
 11. Where a snapshot repeats a key, a period that it begins keeps that snapshot's first change.
 12. After a correction, wherever a key read as present, it reads as that item corrected, up to my sameness test. Wherever it read as absent, it still does.
 13. A correction never moves an item to another key. One that would is refused whole.
 14. A correction that's refused changes nothing.
+15. If saving succeeds, those bytes load with the same types and functions.
 
 ## Other rules
 - An item that's listed outside its snapshot's scope counts as seen.

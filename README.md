@@ -127,9 +127,17 @@ fn main() {
 }
 ```
 
-**Your types** say `is Bytes`. Text, numbers, dates, pairs and optional values need nothing, and nor does a program that never saves. In generic code, ask for `histories.Savable`. To change a type that you've saved, see `stet doc SCHEMAS`. A field that you `skip` isn't saved.
+**Your types** say `is Bytes`. Text, numbers, dates, pairs and optional values need nothing, and nor does a program that never saves. In generic code, ask for `histories.Savable`. To change a type that you've saved, see `stet doc SCHEMAS`. A field that you `skip` is left out, and loads as its default.
 
-**Name each scope that's a function.** A function can't be saved, yet it still says when a key that turns up later was absent. So `load` needs the test for every name that the history has ever used. If any scope was `:matching`, `save` fails with `:unnamed_scope(time)`, giving the earliest. Its only other refusal is `:too_deep`, for a value of a recursive type that passes the 256 levels that Stet's format can read.
+**Name each scope that's a function.** A function can't be saved, yet it still says when a key that turns up later was absent. So `load` needs the test for every name that the history has ever used.
+
+**`save` only returns bytes that load.** It tries them, with the history's own functions and scope tests. If it fails, the history is as it was, so you can go on adding to it, or correct it and save again. Each refusal prints as a sentence.
+
+| `SaveRefusal` | When |
+|-|-|
+| `:unnamed_scope(time)` | A scope was `:matching`. The time is the earliest such snapshot's. |
+| `:too_deep` | A value of a recursive type passes the 256 levels that Stet's format can read. |
+| `:lossy(loss)` | Something that isn't saved, such as a field that you `skip`, is needed. Without it, two neighbors would be the same (`:unchanged(time)`, with the later one's start), an item would have another key (`:wrong_key`), or a value wouldn't be a valid one of its type (`:unreadable`). |
 
 **`load` fails** with one of these, and never repairs a history or returns part of one. Each prints as a sentence. Stet doesn't print an optional, so for such a key call `refusal.describe(show_key)`.
 
@@ -216,7 +224,7 @@ After a correction, readings are only proved to match the items that were kept j
 
 **Where the proofs stop**
 - They're checked with Ints for keys, items and times. They hold for any key, sameness and scope functions, and any correction that has no effects.
-- An item of another type may not load as it was saved, and `save` doesn't check. A field that you `skip` is lost, so `load` refuses the whole save if that makes two neighbors the same. It also refuses one that holds a `json.Tree` over 100 levels deep. With such types, try loading a new save before you replace the old one.
+- An item of another type may not load as it was saved, since a field that you `skip` is lost. For any type, `save` checks on every call that its bytes load.
 - A save holds only a scope's name. If you gave two different tests the same name, the history still loads, but a key can then read as absent at a time when no snapshot covered it.
 - The proofs are about calls that return, and so don't rule out a panic. Indexes are proved to be in range, except in `correct`, where that's only tested. `stet add` still counts some proved ones as guards that could panic.
 - They trust what the standard library claims, some of which is only assumed. Those about loading also assume that two Maps are the same if they have the same entries in the same order.

@@ -22,7 +22,11 @@ data SavedCoverage<Time: Owned> { time: Time, name: Text? }
 
 // Why a history wasn't saved. `too_deep` is for a value of a recursive type that's nested too
 // deeply to be read back.
-pub type SaveRefusal<Time: Owned> = unnamed_scope(time: Time) | too_deep
+pub type SaveRefusal<Time: Owned> = unnamed_scope(time: Time) | too_deep | lossy(Loss<Time>)
+
+// What would go wrong on loading, because some value doesn't read back as it was written, as when a
+// field is skipped. These don't give the key, so that a refusal prints whatever the key's type.
+pub type Loss<Time: Owned> = unreadable | wrong_key | unchanged(time: Time)
 
 pub SaveRefusal<Time: Shown + Owned> is Shown {
   fn text(self) -> Text {
@@ -30,6 +34,10 @@ pub SaveRefusal<Time: Shown + Owned> is Shown {
       :unnamed_scope(time) =>
         "the snapshot at {time} has a scope with no name, which can't be saved"
       :too_deep => "the history holds a value that's nested too deeply to be saved"
+      :lossy(:unreadable) =>
+        "the history holds a value that couldn't be read back once it was saved"
+      :lossy(:wrong_key) => "an item's key depends on something that isn't saved"
+      :lossy(:unchanged(time)) => "a change at {time} is only in something that isn't saved"
     }
   }
 }
@@ -63,7 +71,8 @@ pub fn LoadRefusal.describe<K: Owned, Time: Shown + Owned>(self, show_key: fn(K)
 }
 
 // Returns the history as bytes, for `History.load`. It's refused if any snapshot's scope was
-// `:matching`, so use `:named` for those.
+// `:matching`, so use `:named` for those. It's also refused if the bytes wouldn't load with the
+// history's own functions, which it finds out by loading them.
 pub fn History.save<K: Savable, Item: Savable, Time: Savable>(self) -> List<u8>
     fails SaveRefusal<Time> {
   claim (fails :unnamed_scope(_)) == any time: Time { @has_unnamed_scope_at(time) }
@@ -75,10 +84,36 @@ pub fn History.save<K: Savable, Item: Savable, Time: Savable>(self) -> List<u8>
 
   claim if succeeds and bytes.is_lossless<Contents<K, Item, Time>>() { @is_saved_as(result) }
 
+  saved = @encode()
+  _ = History<K, Item, Time>.load(saved, @key_of, @is_same, @scope_tests()) catch refusal {
+    match refusal {
+      :damaged(_) => fail :lossy(:unreadable)
+      :wrong_key(_) => fail :lossy(:wrong_key)
+      :unchanged(_, time) => fail :lossy(:unchanged(time))
+      :later_version(_) | :missing_scope(_) => panic("it has this version, and its own scopes")
+    }
+  }
+
+  saved
+}
+
+// This is apart from `save`, so that its copy of the periods is freed before they're loaded.
+fn History.encode<K: Savable, Item: Savable, Time: Savable>(self) -> List<u8>
+    fails SaveRefusal<Time> {
   contents = @contents()
   var encoded = List<u8>()
   Item.encode(contents, edit encoded) catch _ { fail :too_deep }
   envelope.wrap(format_version, encoded)
+}
+
+// Returns the test for each name that the history has used.
+fn History.scope_tests(self) -> Map<Text, fn(K) -> Bool> {
+  var tests = Map<Text, fn(K) -> Bool>()
+  for past in @coverage {
+    if past.scope is :named(name, matches) { tests[name] = matches }
+  }
+
+  tests
 }
 
 fn History.contents(self) -> Contents<K, Item, Time> fails SaveRefusal<Time> {

@@ -34,7 +34,7 @@ fn period(item: Product, first_seen: Int, last_seen: Int) -> Period<Product, Int
 
 test "a history isn't saved if only a skipped field parts two periods, but can still be added to" {
   var catalog = catalog_of([saw(20, 1), saw(20, 2)], sku_of, is_equal)
-  expect catalog.save() fails _
+  expect catalog.save() fails :lossy(:unchanged(2))
   expect catalog.periods("tools/saw") == [period(saw(20, 1), 1, 1), period(saw(20, 2), 2, 2)]
 
   catalog.add(Snapshot { time: 3, items: [saw(20, 2)], scope: :everything })
@@ -52,7 +52,7 @@ test "a skipped field is just left out if the save loads without it" {
 }
 
 test "a key that reads a skipped field is only saved if the field has its default" {
-  expect catalog_of([saw(20, 1)], sku_and_views, has_same_price).save() fails _
+  expect catalog_of([saw(20, 1)], sku_and_views, has_same_price).save() fails :lossy(:wrong_key)
 
   saved = catalog_of([saw(20, 0)], sku_and_views, has_same_price).save()
   expect Catalog.load(saved, sku_and_views, has_same_price).periods("tools/saw/0")
@@ -100,7 +100,7 @@ test "whatever the functions read, a history is saved just when it's a history w
       expect loaded.periods(key) == without_views(catalog.periods(key))
     }
   } else {
-    expect catalog.save() fails _
+    expect catalog.save() fails :lossy(:wrong_key | :unchanged(_))
   }
 }
 
@@ -119,6 +119,6 @@ fn history_of_sales(sales: Sales) -> History<Int, Sales, Int> {
 }
 
 test "an item isn't saved if its type's rule needs a skipped field" {
-  expect history_of_sales(Sales { sold: 1, views: 2 }).save() fails _
+  expect history_of_sales(Sales { sold: 1, views: 2 }).save() fails :lossy(:unreadable)
   _ = history_of_sales(Sales { sold: 0, views: 2 }).save()
 }

@@ -157,10 +157,19 @@ test "a key that was only ever absent keeps its period, and its place among the 
 }
 
 test "a refusal to save or load says what's wrong" {
-  not_saved: List<SaveRefusal<Int>> = [:unnamed_scope(2), :too_deep]
+  not_saved: List<SaveRefusal<Int>> = [
+    :unnamed_scope(2),
+    :too_deep,
+    :lossy(:unreadable),
+    :lossy(:wrong_key),
+    :lossy(:unchanged(2)),
+  ]
   expect not_saved.map(refusal => "{refusal}") == [
     "the snapshot at 2 has a scope with no name, which can't be saved",
     "the history holds a value that's nested too deeply to be saved",
+    "the history holds a value that couldn't be read back once it was saved",
+    "an item's key depends on something that isn't saved",
+    "a change at 2 is only in something that isn't saved",
   ]
 
   not_loaded: List<LoadRefusal<Text, Int>> = [
