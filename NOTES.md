@@ -25,6 +25,6 @@ None.
 - A key that was covered but never listed has one period of absence and no boundaries.
 - An item that the sameness test says differs from itself, as with a NaN, begins a new period at each sighting, and can't be listed twice at one time. A correction that makes such an item doesn't split its period.
 - A scope's name is any text, even an empty one, and is compared exactly. A snapshot that was refused doesn't count as using its scope, named or not.
-- Saving is refused if an item of a recursive type is nested more deeply than Stet's format can read back.
+- An item that can't be read back is refused as too deep if it holds any JSON over 100 levels deep. That includes a `json.RawJson`, though one is no reason by itself to refuse a save.
 - Neighbors that a correction makes the same are joined, by rule 4. The joined period keeps its first corrected item, and the next period is compared with that one.
 - A correction is called once for each kept item, with the start that its period had before any joining. An item that would move refuses it, even if that item's period would have been joined to the one before.

@@ -136,7 +136,7 @@ fn main() {
 | `SaveRefusal` | When |
 |-|-|
 | `:unnamed_scope(time)` | A scope was `:matching`. The time is the earliest such snapshot's. |
-| `:too_deep` | A value of a recursive type passes the 256 levels that Stet's format can read. |
+| `:too_deep` | A `json.Tree` is over 100 levels deep, or a value of a recursive type passes the 256 levels that Stet's format can read. |
 | `:lossy(loss)` | Something that isn't saved, such as a field that you `skip`, is needed. Without it, two neighbors would be the same (`:unchanged(time)`, with the later one's start), an item would have another key (`:wrong_key`), or a value wouldn't be a valid one of its type (`:unreadable`). |
 
 **`load` fails** with one of these, and never repairs a history or returns part of one. Each prints as a sentence. Stet doesn't print an optional, so for such a key call `refusal.describe(show_key)`.

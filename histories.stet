@@ -7,6 +7,7 @@ part correcting, saving, savable, proofs/instance, proofs/rules
 
 import bytes { Anywhere, Bytes }
 import ./boundaries
+import ./deep_json
 import ./envelope
 import ./periods { Step }
 

@@ -20,8 +20,8 @@ Contents<K: Key + Owned + Bytes<For>, Item: Owned + Bytes<For>, Time: Owned + By
 // A full snapshot has no name.
 data SavedCoverage<Time: Owned> { time: Time, name: Text? }
 
-// Why a history wasn't saved. `too_deep` is for a value of a recursive type that's nested too
-// deeply to be read back.
+// Why a history wasn't saved. `too_deep` is for JSON, or a value of a recursive type, that's nested
+// too deeply to be read back.
 pub type SaveRefusal<Time: Owned> = unnamed_scope(time: Time) | too_deep | lossy(Loss<Time>)
 
 // What would go wrong on loading, because some value doesn't read back as it was written, as when a
@@ -87,10 +87,9 @@ pub fn History.save<K: Savable, Item: Savable, Time: Savable>(self) -> List<u8>
   saved = @encode()
   _ = History<K, Item, Time>.load(saved, @key_of, @is_same, @scope_tests()) catch refusal {
     match refusal {
-      :damaged(_) => fail :lossy(:unreadable)
       :wrong_key(_) => fail :lossy(:wrong_key)
       :unchanged(_, time) => fail :lossy(:unchanged(time))
-      :later_version(_) | :missing_scope(_) => panic("it has this version, and its own scopes")
+      else => if @has_unreadable_json() { fail :too_deep } else { fail :lossy(:unreadable) }
     }
   }
 
@@ -104,6 +103,28 @@ fn History.encode<K: Savable, Item: Savable, Time: Savable>(self) -> List<u8>
   var encoded = List<u8>()
   Item.encode(contents, edit encoded) catch _ { fail :too_deep }
   envelope.wrap(format_version, encoded)
+}
+
+// Whether some item can't be read back, and holds JSON that's too deep. Each is tried alone, since
+// a `json.RawJson` in another item may be just as deep and do no harm.
+fn History.has_unreadable_json<K: Savable, Item: Savable, Time: Savable>(self) -> Bool {
+  for key, timeline in @timelines {
+    for period in timeline {
+      alone = Contents<K, Item, Time> {
+        timelines: Map.of_pairs([(key, [period])]),
+        coverage: [],
+        latest: none,
+      }
+
+      var encoded = List<u8>()
+      Item.encode(alone, edit encoded) catch _ { return true }
+      if Item.decode<Contents<K, Item, Time>>(encoded) is none and deep_json.is_in(encoded) {
+        return true
+      }
+    }
+  }
+
+  false
 }
 
 // Returns the test for each name that the history has used.
