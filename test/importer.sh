@@ -39,3 +39,30 @@ END
 
 test "$(stet run)" = "saw 20 2000"
 stet prove
+
+# A program that saves can rule out panics too, even if its items lose a field on the way.
+cat > src/main.stet <<'END'
+must not panic
+
+import bytes { Bytes }
+import you/histories { Snapshot }
+
+data Product { sku: Text, views: Int = 0 }
+Product is Bytes { skip views }
+
+fn sku_of(product: Product) -> Text { product.sku }
+fn is_same(a: Product, b: Product) -> Bool { a == b }
+fn is_in_department(sku: Text, prefix: Str) -> Bool { sku.starts_with(prefix) }
+
+fn night(time: Int, views: Int) -> Snapshot<Text, Product, Int> {
+  Snapshot { time, items: [Product { sku: "saw", views }], scope: :named("s", is_in_department(_, "s")) }
+}
+
+fn main() {
+  history = histories.condense([night(1, 1), night(2, 2)], sku_of, is_same)
+  _ = history.save() catch refusal { Console.print("{refusal}") }
+}
+END
+
+test "$(stet run)" = "a change at 2 is only in something that isn't saved"
+stet prove
