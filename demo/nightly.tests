@@ -1,24 +1,72 @@
-import system { FakeDisk, FakeLog }
-
-with Fs, Disk, FileInfo, FileControl = FakeDisk.new(), Log = FakeLog.new()
+import sim
+import server/scenarios { main_host, read_file, read_file_bytes, run_command, write_file }
 
 const first_night = `{"date":"2026-03-01","is_garden_only":true,"products":[]}`
 
 const second_night =
   `{"date":"2026-03-02","is_garden_only":false,"products":[{"sku":"garden/hose","dollars":9}]}`
 
-test "the job starts a history on its first night, and carries on from it on the next" {
-  for listing in [first_night, second_night] {
-    io.save("tonight.json", listing)
-    expect main() == 0 and not io.exists("tonight.json")
-  }
+const saw_night =
+  `{"date":"2026-03-01","is_garden_only":false,"products":[{"sku":"tools/saw","dollars":20}]}`
 
-  expect load_catalog().periods("garden/hose").map(period => period.item?.dollars) == [none, 9]
+const hose_night =
+  `{"date":"2026-03-02","is_garden_only":true,"products":[{"sku":"garden/hose","dollars":9}]}`
+
+fn march(day: Int) -> Date { Date.of(2026, 3, day) else panic("March has that day") }
+
+fn download(listing: Str) { write_file("tonight.json", listing) }
+
+fn saved_catalog() -> Catalog {
+  saved = read_file_bytes("catalog.history") else return Catalog.new(sku_of, has_same_price)
+  Catalog.load(saved, sku_of, has_same_price, Map.of_pairs([("garden", is_garden)]))
 }
 
-test "a damaged history stops the job, which keeps both files" {
-  io.save("catalog.history", "junk")
-  io.save("tonight.json", second_night)
-  expect main() == 1
-  expect io.read_text("catalog.history") == "junk" and io.exists("tonight.json")
+// Returns what's in each file apart from the save, by the file's name.
+fn other_files() -> Map<Text, Text> {
+  main_host().edit_disk(disk => {
+    Map.of_pairs(disk.files.filter_map((name, contents) => {
+      if name == "catalog.history" { none } else { some((name, contents.utf8_lossy())) }
+    }))
+  })
+}
+
+fn expect_both_nights() {
+  catalog = saved_catalog()
+  expect catalog.at("tools/saw", march(1)) == :present(Product { sku: "tools/saw", dollars: 20 })
+  expect catalog.at("garden/hose", march(1)) == :absent
+  expect catalog.at("garden/hose", march(2)) == :present(Product { sku: "garden/hose", dollars: 9 })
+  expect other_files().is_empty()
+}
+
+test "the job starts a history on its first night, and carries on from it on the next"
+    with scenarios {
+  scenarios.run(main, autostart: false, () => {
+    for listing in [first_night, second_night] {
+      download(listing)
+      expect run_command("").exit_code == 0 and other_files().is_empty()
+    }
+
+    expect saved_catalog().periods("garden/hose").map(period => period.item?.dollars) == [none, 9]
+  })
+}
+
+test "a damaged history stops the job, which keeps both files" with scenarios {
+  scenarios.run(main, autostart: false, () => {
+    write_file("catalog.history", "junk")
+    download(second_night)
+    expect run_command("").exit_code == 1
+    expect read_file("catalog.history") == "junk"
+    expect other_files() == Map.of_pairs([("tonight.json", second_night)])
+  })
+}
+
+test "a listing that arrives during a run is added by the next run" with scenarios {
+  scenarios.run(main, autostart: false, () => {
+    download(saw_night)
+    (first, arrival) =
+      sim.pause_at_file_operation(8, 1m, () => run_command(""), _ => download(hose_night))
+    expect first.exit_code == 0 and arrival is not none
+    expect run_command("").exit_code == 0
+    expect_both_nights()
+  })
 }
