@@ -1,5 +1,7 @@
 import sim
-import server/scenarios { main_host, read_file, read_file_bytes, run_command, write_file }
+import server/scenarios {
+  main_host, power_loss, read_file, read_file_bytes, run_command, write_file,
+}
 
 const first_night = `{"date":"2026-03-01","is_garden_only":true,"products":[]}`
 
@@ -67,6 +69,58 @@ test "a listing that arrives during a run is added by the next run" with scenari
       sim.pause_at_file_operation(8, 1m, () => run_command(""), _ => download(hose_night))
     expect first.exit_code == 0 and arrival is not none
     expect run_command("").exit_code == 0
+    expect_both_nights()
+  })
+}
+
+// By this file operation the job has the listing. Before that, a download just replaces it.
+const first_with_listing = 2
+const past_the_last_operation = 40
+
+type Mishap = nothing_else | second_job | killed
+
+test "a listing that arrives at any point of a run is added, even by a second job or after a kill"
+    with scenarios {
+  scenarios.run(main, autostart: false, () => {
+    operation = each(first_with_listing..=past_the_last_operation)
+    mishap = each(Mishap.all)
+    download(saw_night)
+    (first, arrival) = sim.pause_at_file_operation(
+      operation,
+      1m,
+      () => run_command(""),
+      job => {
+        download(hose_night)
+        match mishap {
+          :nothing_else => {}
+          :second_job => _ = run_command("")
+          :killed => sim.kill(job)
+        }
+      },
+    )
+
+    if arrival is none { return }
+    expect operation < past_the_last_operation
+    expect first.exit_code == 0 or mishap is :killed
+
+    if mishap is not :second_job { expect run_command("").exit_code == 0 }
+    expect_both_nights()
+    expect run_command("").exit_code == 1
+    expect_both_nights()
+  })
+}
+
+test "whatever stops a run, its listing outlasts the next download and is then added"
+    with scenarios {
+  scenarios.run(main, autostart: false, () => {
+    download(saw_night)
+    _ = simulate(() => run_command(""))
+
+    // A run that never reached the listing has left it where it was.
+    if read_file("tonight.json") == saw_night { expect run_command("").exit_code == 0 }
+    download(hose_night)
+    expect run_command("").exit_code == 0
+    power_loss()
     expect_both_nights()
   })
 }
