@@ -19,6 +19,7 @@ None.
 13. A correction never moves an item to another key. One that would is refused whole.
 14. A correction that's refused changes nothing.
 15. If saving succeeds, those bytes load with the same types and functions.
+16. The nightly job never throws away a listing that isn't in the saved history.
 
 ## Other rules
 - An item that's listed outside its snapshot's scope counts as seen.
@@ -28,3 +29,4 @@ None.
 - An item that can't be read back is refused as too deep if it holds any JSON over 100 levels deep. That includes a `json.RawJson`, though one is no reason by itself to refuse a save.
 - Neighbors that a correction makes the same are joined, by rule 4. The joined period keeps its first corrected item, and the next period is compared with that one.
 - A correction is called once for each kept item, with the start that its period had before any joining. An item that would move refuses it, even if that item's period would have been joined to the one before.
+- The nightly job fails if it finds no listing, either in tonight.json or waiting. If tonight.json is a link, it reads the file, and throws away only the link.

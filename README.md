@@ -86,7 +86,7 @@ If any item would get another key, `correct` changes nothing, and fails with the
 | `history.save()` | Returns the history as bytes, for you to store. |
 | `History<K, Item, Time>.load(saved, key_of, is_same, scopes)` | Gives the history back. `scopes` maps each scope's name to its test, and can be left out if there are none. Names that the history never used are ignored. |
 
-This job adds the listing in tonight.json to yesterday's history, and throws the listing away. On its first night it starts a new history. It's in demo/nightly.stet.
+This job adds the listing in tonight.json to yesterday's history, and throws the listing away once that's saved. On its first night it starts a new history. It's in demo/nightly.stet.
 
 ```stet
 import bytes { Bytes }
@@ -113,19 +113,57 @@ fn load_catalog() -> Catalog {
   Catalog.load(saved, sku_of, has_same_price, Map.of_pairs([("garden", is_garden)]))
 }
 
-fn main() {
-  tonight = json.decode<Listing>(io.read("tonight.json"))
-  var catalog = load_catalog()
-  catalog.add(Snapshot {
-    time: tonight.date,
-    items: tonight.products,
-    scope: if tonight.is_garden_only { :named("garden", is_garden) } else { :everything },
-  })
+fn waiting_path(number: Int) -> Path { "waiting-{number}.json" }
 
-  io.save("catalog.history", catalog.save())
-  io.remove("tonight.json")  // This comes last, so that a crash can't lose the night.
+// Moves tonight.json to a name that no download replaces, and returns all the listings that are
+// waiting, oldest first. It fails if there are none.
+fn take_listings() -> List<Path> {
+  var numbers = io.list_names(".")
+    .filter_map(name => {
+      name.strip_prefix("waiting-")?.strip_suffix(".json")?.to_int()
+    })
+    .sorted()
+
+  if numbers.is_empty() or io.exists("tonight.json") {
+    next = (numbers.last() else 0) + 1
+    io.rename("tonight.json", waiting_path(next), durable: false)  // A sync would delay the move.
+    numbers.push(next)
+  }
+
+  numbers.map(waiting_path)
+}
+
+fn add_listing(edit catalog: Catalog, contents: [u8]) {
+  listing = json.decode<Listing>(contents)
+  catalog.add(Snapshot {
+    time: listing.date,
+    items: listing.products,
+    scope: if listing.is_garden_only { :named("garden", is_garden) } else { :everything },
+  })
+}
+
+fn main() -> u8 {
+  _lock = io.lock(".")  // A second job waits here, or one could save over the other's night.
+  paths = take_listings()
+  var catalog = load_catalog(), exit_code: u8 = 0
+  for path in paths {
+    contents = io.read(path.any_links())  // tonight.json may have been a link.
+    add_listing(edit catalog, contents) catch refusal {
+      exit_code = io.report(1, "{path} wasn't added: {refusal}")
+      continue
+    }
+
+    io.save("catalog.history", catalog.save())
+    io.remove(path)  // This comes last, so that a crash can't lose the night.
+  }
+
+  exit_code
 }
 ```
+
+**A run that fails or is killed leaves its listing in waiting-1.json,** or the next number if others are waiting, in the same folder as tonight.json. It's still in tonight.json if the run ended before moving it. The next run adds those that are waiting, in the order they came, and then tonight's. If it refuses a listing, it says which, goes on to the next, and exits with 1. It tries that one again on every run, until you mend it or remove it.
+
+A download should write to another name, and then rename that to tonight.json. It may do so during a run, and two jobs at once take turns. But a listing is only safe from the next download once a run has moved it.
 
 **Your types** say `is Bytes`. Text, numbers, dates, pairs and optional values need nothing, and nor does a program that never saves. In generic code, ask for `histories.Savable`. To change a type that you've saved, see `stet doc SCHEMAS`. A field that you `skip` is left out, and loads as its default.
 
@@ -235,6 +273,7 @@ After a correction, readings are only proved to match the items that were kept j
 - That a history remembers each scope's name, or its lack of one.
 - That `save` accepts every history with no unnamed scope, unless it's too deep, and that saving again gives the same bytes.
 - Which refusal `load` gives for intact bytes of this version, and what it names. That includes a scope with no test.
+- The nightly job, with a download, a second job, a kill, a power loss or a failing disk at each of its steps.
 - The format's exact bytes, and a save's size and speed.
 - That a corrected history goes on just like one made from corrected listings, and that a correction is called once for each kept item.
 - The order of `keys` and `all_at`, before and after a correction, and the wording of a refusal.

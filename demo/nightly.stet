@@ -23,15 +23,49 @@ fn load_catalog() -> Catalog {
   Catalog.load(saved, sku_of, has_same_price, Map.of_pairs([("garden", is_garden)]))
 }
 
-fn main() {
-  tonight = json.decode<Listing>(io.read("tonight.json"))
-  var catalog = load_catalog()
-  catalog.add(Snapshot {
-    time: tonight.date,
-    items: tonight.products,
-    scope: if tonight.is_garden_only { :named("garden", is_garden) } else { :everything },
-  })
+fn waiting_path(number: Int) -> Path { "waiting-{number}.json" }
 
-  io.save("catalog.history", catalog.save())
-  io.remove("tonight.json")  // This comes last, so that a crash can't lose the night.
+// Moves tonight.json to a name that no download replaces, and returns all the listings that are
+// waiting, oldest first. It fails if there are none.
+fn take_listings() -> List<Path> {
+  var numbers = io.list_names(".")
+    .filter_map(name => {
+      name.strip_prefix("waiting-")?.strip_suffix(".json")?.to_int()
+    })
+    .sorted()
+
+  if numbers.is_empty() or io.exists("tonight.json") {
+    next = (numbers.last() else 0) + 1
+    io.rename("tonight.json", waiting_path(next), durable: false)  // A sync would delay the move.
+    numbers.push(next)
+  }
+
+  numbers.map(waiting_path)
+}
+
+fn add_listing(edit catalog: Catalog, contents: [u8]) {
+  listing = json.decode<Listing>(contents)
+  catalog.add(Snapshot {
+    time: listing.date,
+    items: listing.products,
+    scope: if listing.is_garden_only { :named("garden", is_garden) } else { :everything },
+  })
+}
+
+fn main() -> u8 {
+  _lock = io.lock(".")  // A second job waits here, or one could save over the other's night.
+  paths = take_listings()
+  var catalog = load_catalog(), exit_code: u8 = 0
+  for path in paths {
+    contents = io.read(path.any_links())  // tonight.json may have been a link.
+    add_listing(edit catalog, contents) catch refusal {
+      exit_code = io.report(1, "{path} wasn't added: {refusal}")
+      continue
+    }
+
+    io.save("catalog.history", catalog.save())
+    io.remove(path)  // This comes last, so that a crash can't lose the night.
+  }
+
+  exit_code
 }

@@ -1,6 +1,7 @@
+import file_details
 import sim
 import server/scenarios {
-  main_host, power_loss, read_file, read_file_bytes, run_command, write_file,
+  main_host, power_loss, read_file, read_file_bytes, remove_file, run_command, write_file,
 }
 
 const first_night = `{"date":"2026-03-01","is_garden_only":true,"products":[]}`
@@ -13,6 +14,11 @@ const saw_night =
 
 const hose_night =
   `{"date":"2026-03-02","is_garden_only":true,"products":[{"sku":"garden/hose","dollars":9}]}`
+
+// By this file operation the job has moved the listing. Until then it hasn't read it either, and a
+// download just replaces it.
+const first_with_listing = 10
+const past_the_last_operation = 40
 
 fn march(day: Int) -> Date { Date.of(2026, 3, day) else panic("March has that day") }
 
@@ -58,24 +64,24 @@ test "a damaged history stops the job, which keeps both files" with scenarios {
     download(second_night)
     expect run_command("").exit_code == 1
     expect read_file("catalog.history") == "junk"
-    expect other_files() == Map.of_pairs([("tonight.json", second_night)])
+    expect other_files() == Map.of_pairs([("waiting-1.json", second_night)])
   })
 }
 
 test "a listing that arrives during a run is added by the next run" with scenarios {
   scenarios.run(main, autostart: false, () => {
     download(saw_night)
-    (first, arrival) =
-      sim.pause_at_file_operation(8, 1m, () => run_command(""), _ => download(hose_night))
+    (first, arrival) = sim.pause_at_file_operation(
+      first_with_listing + 6,
+      1m,
+      () => run_command(""),
+      _ => download(hose_night),
+    )
     expect first.exit_code == 0 and arrival is not none
     expect run_command("").exit_code == 0
     expect_both_nights()
   })
 }
-
-// By this file operation the job has the listing. Before that, a download just replaces it.
-const first_with_listing = 2
-const past_the_last_operation = 40
 
 type Mishap = nothing_else | second_job | killed
 
@@ -85,9 +91,11 @@ test "a listing that arrives at any point of a run is added, even by a second jo
     operation = each(first_with_listing..=past_the_last_operation)
     mishap = each(Mishap.all)
     download(saw_night)
+
+    // The pause runs out if the second job waits for the first. A much longer one fails a sync.
     (first, arrival) = sim.pause_at_file_operation(
       operation,
-      1m,
+      5s,
       () => run_command(""),
       job => {
         download(hose_night)
@@ -122,5 +130,58 @@ test "whatever stops a run, its listing outlasts the next download and is then a
     expect run_command("").exit_code == 0
     power_loss()
     expect_both_nights()
+  })
+}
+
+fn saw_at(dollars: Int, date: Date) -> Text {
+  json.encode(Listing {
+    date,
+    is_garden_only: false,
+    products: [Product { sku: "tools/saw", dollars }],
+  })
+}
+
+test "listings wait while the history is damaged, and are then added in order" with scenarios {
+  scenarios.run(main, autostart: false, () => {
+    write_file("catalog.history", "junk")
+    for day in 1..=12 {
+      download(saw_at(day, march(day)))
+      expect run_command("").exit_code == 1
+    }
+
+    remove_file("catalog.history")
+    expect run_command("").exit_code == 0 and other_files().is_empty()
+    expect saved_catalog().periods("tools/saw").map(period => period.item?.dollars else 0)
+      == List.filled_by(12, at => at + 1)
+  })
+}
+
+test "a listing that's refused is kept and named, and doesn't hold up the next" with scenarios {
+  scenarios.run(main, autostart: false, () => {
+    download(saw_night)
+    expect run_command("").exit_code == 0
+
+    refused = each(copy hose_night[..30], saw_at(24, march(1)))
+    download(refused)
+    expect run_command("").exit_code == 1
+
+    download(hose_night)
+    next = run_command("")
+    expect next.exit_code == 1 and next.stderr.contains("waiting-1.json")
+    expect other_files() == Map.of_pairs([("waiting-1.json", refused)])
+
+    remove_file("waiting-1.json")
+    expect_both_nights()
+  })
+}
+
+test "tonight.json may be a link, and only the link is thrown away" with scenarios {
+  scenarios.run(main, autostart: false, () => {
+    write_file("downloaded.json", saw_night)
+    file_details.make_symlink("downloaded.json", "tonight.json")
+    expect run_command("").exit_code == 0 and saved_catalog().keys() == ["tools/saw"]
+    expect other_files().keys() == ["downloaded.json"]
+      and not io.exists("tonight.json")
+      and not io.exists("waiting-1.json")
   })
 }
