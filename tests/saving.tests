@@ -102,6 +102,74 @@ test "the scope of a refused snapshot doesn't matter to saving or loading" {
   expect load(catalog.save()) == catalog
 }
 
+// An empty snapshot, whose name needn't be its department's.
+fn named(time: Int, name: Str, covered: Str) -> Listing {
+  Snapshot { time, items: [], scope: :named(name, is_in_department(_, covered)) }
+}
+
+fn load_named(saved: [u8], departments: [(Str, Str)]) -> Catalog {
+  var scopes = Map<Text, fn(Text) -> Bool>()
+  for (name, covered) in departments { scopes[name] = is_in_department(_, covered) }
+  Catalog.load(saved, sku_of, has_same_price, scopes)
+}
+
+fn expect_garden_then_tools(catalog: Catalog) {
+  expect catalog.periods("garden/hose") == [period(none, 1, 2)]
+  expect catalog.periods("tools/saw") == [period(none, 3, 4)]
+}
+
+test "one name for two tests is accepted, but isn't saved" {
+  var catalog = Catalog.new(sku_of, has_same_price)
+  for night in 1..=4 {
+    catalog.add(named(night, "dept", if night <= 2 { "garden" } else { "tools" }))
+  }
+
+  expect_garden_then_tools(catalog)
+  expect catalog.save() fails _
+}
+
+test "one test may have two names" {
+  saved = catalog_of([
+    named(1, "dept", "garden"),
+    named(2, "yard", "garden"),
+    named(3, "tools", "tools"),
+    named(4, "tools", "tools"),
+  ]).save()
+  expect_garden_then_tools(load_named(saved, [
+    ("dept", "garden"),
+    ("yard", "garden"),
+    ("tools", "tools"),
+  ]))
+}
+
+test "after loading, a name has the test that was supplied" {
+  saved = catalog_of([named(1, "dept", "garden"), named(2, "dept", "garden")]).save()
+  var catalog = load_named(saved, [("dept", "garden")])
+  expect catalog.add(named(1, "dept", "tools")) fails :out_of_order(1, 2)
+  expect catalog.save() == saved
+
+  catalog.add(named(3, "dept", "GARDEN".lower_ascii()))
+  _ = catalog.save()
+
+  catalog.add(named(4, "dept", "tools"))
+  expect catalog.save() fails _
+}
+
+fn is_in_garden(sku: Text) -> Bool { is_in_department(sku, "garden") }
+
+test "two functions are two tests, even if they cover the same keys" {
+  other: Listing = Snapshot { time: 2, items: [], scope: :named("dept", is_in_garden) }
+  expect catalog_of([named(1, "dept", "garden"), other]).save() fails _
+}
+
+fn is_longer(sku: Text, limit: F64) -> Bool { F64(sku.size) > limit }
+
+test "a test that was given a NaN can be saved, but isn't the same as any other" {
+  first: Listing = Snapshot { time: 1, items: [], scope: :named("long", is_longer(_, 0.0 / 0.0)) }
+  _ = catalog_of([first]).save()
+  expect catalog_of([first, Snapshot { ..first, time: 2 }]).save() fails _
+}
+
 test "what was settled for the newest time is still settled after loading" {
   nights = [full(1, [saw(500)]), full(2, [saw(501)])]
   saved = histories.condense(nights, sku_of, is_within_a_cent).save()
