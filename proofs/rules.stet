@@ -57,6 +57,23 @@ fn save_loads_back(
   proof_only(identical(loaded, history))
 }
 
+// Saving and loading never shows a removal that nobody saw, whichever of a name's tests is given
+// for it.
+fn save_adds_no_absence(
+  history: History<Int, Int, Int>,
+  scopes: Map<Text, fn(Int) -> Bool>,
+  key: Int,
+  time: Int,
+) -> Bool {
+  claim if history.has_a_test_in(scopes) and history.equal_tests_are_identical() {
+    succeeds and result
+  }
+
+  saved = history.save() catch _ { return true }
+  loaded = History<Int, Int, Int>.load(saved, history.key_of, history.is_same, scopes)
+  loaded.at(key, time) is not :absent or history.at(key, time) is :absent
+}
+
 // A save that's cut short, added to or changed in one byte is refused, whatever the functions.
 pub proof fn damaged_save_is_refused(
   history: History<Int, Int, Int>,
@@ -110,4 +127,24 @@ fn correction_keeps_keys(
 spec fn is_inside(time: Int, boundary: Boundary<Int, Int>) -> Bool {
   time < boundary.new_first_seen
     and if boundary.old_last_seen is some(last_seen) { last_seen < time } else { true }
+}
+
+// Whether each name that the history has used is given a test that some snapshot had under it.
+spec fn History.has_a_test_in(self, scopes: Map<Text, fn(K) -> Bool>) -> Bool {
+  every past in @coverage {
+    if past.scope is :named(name, _) {
+      any other in @coverage {
+        other.scope is :named(given, _) and given == name and other.scope.has_test_in(scopes)
+      }
+    }
+  }
+}
+
+// `==` can't tell apart tests that were given 0.0 and -0.0, or one Set in two orders.
+spec fn History.equal_tests_are_identical(self) -> Bool {
+  every one in @coverage {
+    every other in @coverage {
+      if one.scope is :named(_, a) and other.scope is :named(_, b) and a == b { identical(a, b) }
+    }
+  }
 }

@@ -155,6 +155,30 @@ test "after loading, a name has the test that was supplied" {
   expect catalog.save() fails _
 }
 
+type Department = garden | tools | toys
+
+test "a history is saved just when each name has one test, and then loads with the same absences" (
+  nights: List<(Department, Department)>,
+) {
+  var catalog = Catalog.new(sku_of, has_same_price)
+  var firsts = Map<Str, Str>(), clashes = Map<Str, Int>()
+  for time, (name, covered) in nights {
+    catalog.add(named(time, name.name, covered.name))
+    if firsts.get_or_insert(name.name, covered.name) != covered.name {
+      _ = clashes.get_or_insert(name.name, time)
+    }
+
+    if clashes.is_empty() {
+      loaded = load_named(catalog.save(), firsts.map((given, first) => (given, first)))
+      for sku in ["garden/hose", "tools/saw", "toys/kite"] {
+        expect loaded.periods(sku) == catalog.periods(sku)
+      }
+    } else {
+      expect catalog.save() fails _
+    }
+  }
+}
+
 fn is_in_garden(sku: Text) -> Bool { is_in_department(sku, "garden") }
 
 test "two functions are two tests, even if they cover the same keys" {
