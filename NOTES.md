@@ -20,6 +20,7 @@ None.
 14. A correction that's refused changes nothing.
 15. If saving succeeds, those bytes load with the same types and functions.
 16. The nightly job never throws away a listing that isn't in the saved history.
+17. Given the same functions, saving and loading never makes a key read as absent where it didn't before.
 
 ## Other rules
 - An item that's listed outside its snapshot's scope counts as seen.

@@ -169,11 +169,14 @@ A download should write to another name, and then rename that to tonight.json. I
 
 **Name each scope that's a function.** A function can't be saved, yet it still says when a key that turns up later was absent. So `load` needs the test for every name that the history has ever used.
 
-**`save` only returns bytes that load.** It tries them, with the history's own functions and scope tests. If it fails, the history is as it was, so you can go on adding to it, or correct it and save again. Each refusal prints as a sentence.
+**A name stands for one test.** Two tests are the same only if they're the same function with equal given values, as `is_in_department(_, "garden/")` is wherever you write it. A NaN equals nothing. `add` accepts one name for two tests, but the history can't be saved from then on. After loading, a name has the test that you supplied.
+
+**`save` only returns bytes that load.** It tries them, with the history's own functions and scope tests. If it fails, the history is as it was, and can still be read, added to and corrected. Where several refusals apply, you get one of them. Each refusal prints as a sentence.
 
 | `SaveRefusal` | When |
 |-|-|
 | `:unnamed_scope(time)` | A scope was `:matching`. The time is the earliest such snapshot's. |
+| `:ambiguous_scope(name, time)` | That name was used for two tests. The time is that of the first snapshot whose test differs from the name's first. |
 | `:too_deep` | A `json.Tree` is over 100 levels deep, or a value of a recursive type passes the 256 levels that Stet's format can read. |
 | `:lossy(loss)` | Something that isn't saved, such as a field that you `skip`, is needed. Without it, two neighbors would be the same (`:unchanged(time)`, with the later one's start), an item would have another key (`:wrong_key`), or a value wouldn't be a valid one of its type (`:unreadable`). |
 
@@ -187,7 +190,7 @@ A download should write to another name, and then rename that to tonight.json. I
 | `:wrong_key(saved_key)` | `key_of` gives a kept item a different key. |
 | `:unchanged(key, time)` | `is_same` calls two neighboring periods the same. The time is the later one's start. |
 
-**Other changes to your functions can't be detected,** and nor can one name that's used for two tests. The history then loads, and treats every snapshot of that name as having had the test that you supply. So give a changed scope a new name, and keep the old one's test. Nor can `load` tell apart types that are written alike, such as a `Date` and an `Int`.
+**Other changes to your functions can't be detected,** and that includes a scope's test that changes between runs. The history then loads, and treats every snapshot of that name as having had the test that you supply. So give a changed scope a new name, and keep the old one's test. Nor can `load` tell apart types that are written alike, such as a `Date` and an `Int`.
 
 ### The format
 | Bytes | What they hold |
@@ -259,11 +262,13 @@ After a correction, readings are only proved to match the items that were kept j
 - A save that's cut short, has anything added at its end or has any one byte changed is refused as damaged.
 - `load` gives `:later_version` exactly for an intact save of a later version, with that version.
 - `save` gives `:unnamed_scope` exactly when the history holds such a scope, with the earliest one's time.
+- `save` never succeeds if a name has had a test that differs from its first. It only gives `:ambiguous_scope` for such a name, with the time of the first such snapshot.
+- Saving and loading with the same functions never makes a key read as absent where it didn't before, whichever of a name's tests you supply.
 
 **Where the proofs stop**
 - They're checked with Ints for keys, items and times. They hold for any key, sameness and scope functions, and any correction that has no effects.
 - An item of another type may not load as it was saved, since a field that you `skip` is lost. For any type, `save` checks on every call that its bytes load.
-- A save holds only a scope's name. If you gave two different tests the same name, the history still loads, but a key can then read as absent at a time when no snapshot covered it.
+- Tests are compared with `==`. So two count as one even if they can tell apart their equal given values, such as 0.0 and -0.0, or one Set in two orders. The proofs leave that case out.
 - The proofs are about calls that return, and so don't rule out a panic. Indexes are proved to be in range, except in `correct`, where that's only tested. `stet add` still counts some proved ones as guards that could panic.
 - They trust what the standard library claims, some of which is only assumed. Those about loading also assume that two Maps are the same if they have the same entries in the same order.
 
@@ -271,7 +276,7 @@ After a correction, readings are only proved to match the items that were kept j
 - Other types of keys, items and times.
 - Which snapshot's change `condense` keeps, where several share a time. It's the first one given.
 - That a history remembers each scope's name, or its lack of one.
-- That `save` accepts every history with no unnamed scope, unless it's too deep, and that saving again gives the same bytes.
+- That `save` accepts every history that its table of refusals doesn't cover, when it gives `:too_deep` or `:lossy`, and that saving again gives the same bytes.
 - Which refusal `load` gives for intact bytes of this version, and what it names. That includes a scope with no test.
 - The nightly job, with a download, a second job, a kill, a power loss or a failing disk at each of its steps.
 - The format's exact bytes, and a save's size and speed.

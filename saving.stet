@@ -20,9 +20,14 @@ Contents<K: Key + Owned + Bytes<For>, Item: Owned + Bytes<For>, Time: Owned + By
 // A full snapshot has no name.
 data SavedCoverage<Time: Owned> { time: Time, name: Text? }
 
-// Why a history wasn't saved. `too_deep` is for JSON, or a value of a recursive type, that's nested
-// too deeply to be read back.
-pub type SaveRefusal<Time: Owned> = unnamed_scope(time: Time) | too_deep | lossy(Loss<Time>)
+// Why a history wasn't saved. In `ambiguous_scope`, the time is that of the first snapshot whose
+// test differs from the name's first. `too_deep` is for JSON, or a value of a recursive type,
+// that's nested too deeply to be read back.
+pub type SaveRefusal<Time: Owned> =
+  | unnamed_scope(time: Time)
+  | ambiguous_scope(name: Text, time: Time)
+  | too_deep
+  | lossy(Loss<Time>)
 
 // What would go wrong on loading, because some value doesn't read back as it was written, as when a
 // field is skipped. These don't give the key, so that a refusal prints whatever the key's type.
@@ -33,6 +38,8 @@ pub SaveRefusal<Time: Shown + Owned> is Shown {
     match self {
       :unnamed_scope(time) =>
         "the snapshot at {time} has a scope with no name, which can't be saved"
+      :ambiguous_scope(name, time) =>
+        "the snapshot at {time} has a different test for the scope \"{name}\" than an earlier one"
       :too_deep => "the history holds a value that's nested too deeply to be saved"
       :lossy(:unreadable) =>
         "the history holds a value that couldn't be read back once it was saved"
@@ -71,8 +78,8 @@ pub fn LoadRefusal.describe<K: Owned, Time: Shown + Owned>(self, show_key: fn(K)
 }
 
 // Returns the history as bytes, for `History.load`. It's refused if any snapshot's scope was
-// `:matching`, so use `:named` for those. It's also refused if the bytes wouldn't load with the
-// history's own functions, which it finds out by loading them.
+// `:matching`, so use `:named` for those, with one test for each name. It's also refused if the
+// bytes wouldn't load with the history's own functions, which it finds out by loading them.
 pub fn History.save<K: Savable, Item: Savable, Time: Savable>(self) -> List<u8>
     fails SaveRefusal<Time> {
   claim (fails :unnamed_scope(_)) == any time: Time { @has_unnamed_scope_at(time) }
@@ -82,10 +89,15 @@ pub fn History.save<K: Savable, Item: Savable, Time: Savable>(self) -> List<u8>
     }
   }
 
+  claim if succeeds { @has_one_test_per_name() }
+  claim if fails :ambiguous_scope(name, time) { @first_changes_test_at(name, time) }
+
   claim if succeeds and bytes.is_lossless<Contents<K, Item, Time>>() { @is_saved_as(result) }
 
-  saved = @encode()
-  _ = History<K, Item, Time>.load(saved, @key_of, @is_same, @scope_tests()) catch refusal {
+  contents = @contents()
+  tests = @scope_tests()
+  saved = contents.into_save() else fail :too_deep
+  _ = History<K, Item, Time>.load(saved, @key_of, @is_same, tests) catch refusal {
     match refusal {
       :wrong_key(_) => fail :lossy(:wrong_key)
       :unchanged(_, time) => fail :lossy(:unchanged(time))
@@ -96,12 +108,12 @@ pub fn History.save<K: Savable, Item: Savable, Time: Savable>(self) -> List<u8>
   saved
 }
 
-// This is apart from `save`, so that its copy of the periods is freed before they're loaded.
-fn History.encode<K: Savable, Item: Savable, Time: Savable>(self) -> List<u8>
-    fails SaveRefusal<Time> {
-  contents = @contents()
+// Returns none if they're too deep to write. It takes them, so that they're freed before a load.
+fn Contents.into_save<K: Savable + Key + Owned, Item: Savable + Owned, Time: Savable + Owned>(
+  take self,
+) -> List<u8>? {
   var encoded = List<u8>()
-  Item.encode(contents, edit encoded) catch _ { fail :too_deep }
+  Item.encode(self, edit encoded) catch _ { return none }
   envelope.wrap(format_version, encoded)
 }
 
@@ -128,10 +140,34 @@ fn History.has_unreadable_json<K: Savable, Item: Savable, Time: Savable>(self) -
 }
 
 // Returns the test for each name that the history has used.
-fn History.scope_tests(self) -> Map<Text, fn(K) -> Bool> {
+fn History.scope_tests(self) -> Map<Text, fn(K) -> Bool> fails SaveRefusal<Time> {
+  claim if succeeds { @has_one_test_per_name() }
+  claim if fails {
+    fails :ambiguous_scope(name, time) and @first_changes_test_at(name, time)
+  }
+
   var tests = Map<Text, fn(K) -> Bool>()
-  for past in @coverage {
-    if past.scope is :named(name, matches) { tests[name] = matches }
+  for at, past in @coverage {
+    invariant every name: Text {
+      if @first_use(name) is some(first) and first < at {
+        tests.get(name) is some(kept)
+          and @coverage[first].scope is :named(_, given)
+          and identical(kept, given)
+      } else {
+        not tests.has(name)
+      }
+    }
+
+    invariant every done in 0..at {
+      every name: Text { not @changes_test(done, name) }
+    }
+
+    :named(name, matches) = past.scope else continue
+    if tests.get(name) is some(first) {
+      if first != matches { fail :ambiguous_scope(name, past.time) }
+    } else {
+      tests[name] = matches
+    }
   }
 
   tests
@@ -270,6 +306,35 @@ fn Contents.is_consistent<K: Key + Owned, Item: Owned, Time: Ordered + Owned>(se
 
 pub spec fn History.has_unnamed_scope_at(self, time: Time) -> Bool {
   any past in @coverage { past.time == time and past.scope is :matching(_) }
+}
+
+pub spec fn History.has_one_test_per_name(self) -> Bool {
+  every at in 0..@coverage.size {
+    every name: Text { not @changes_test(at, name) }
+  }
+}
+
+// Whether the first snapshot whose test differs from a name's first has this time.
+pub spec fn History.first_changes_test_at(self, name: Text, time: Time) -> Bool {
+  any at, past in @coverage {
+    past.time == time
+      and @changes_test(at, name)
+      and every earlier in 0..at { not @changes_test(earlier, name) }
+  }
+}
+
+// Whether a past snapshot has a name, with a different test from the one that it had first.
+spec fn History.changes_test(self, at: Int, name: Text) -> Bool {
+  first = @first_use(name) else return false
+  first < at
+    and @coverage.get(at)?.scope is some(:named(given, later_test))
+    and given == name
+    and @coverage[first].scope is :named(_, first_test)
+    and first_test != later_test
+}
+
+spec fn History.first_use(self, name: Text) -> Int? {
+  @coverage.find_where(past => past.scope is :named(given, _) and given == name)
 }
 
 // Whether some bytes are a save of this history.

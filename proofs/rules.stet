@@ -70,8 +70,26 @@ fn save_adds_no_absence(
   }
 
   saved = history.save() catch _ { return true }
+  proof any_test_will_do(history, scopes)
   loaded = History<Int, Int, Int>.load(saved, history.key_of, history.is_same, scopes)
   loaded.at(key, time) is not :absent or history.at(key, time) is :absent
+}
+
+proof fn any_test_will_do(history: History<Int, Int, Int>, scopes: Map<Text, fn(Int) -> Bool>) {
+  require history.has_one_test_per_name()
+
+  claim if history.has_a_test_in(scopes) and history.equal_tests_are_identical() {
+    history.has_tests_in(scopes)
+  }
+
+  prove every at, past in history.coverage {
+    if history.equal_tests_are_identical() and past.scope is :named(name, matches) {
+      not history.changes_test(at, name)
+        and history.first_use(name) is some(first)
+        and history.coverage[first].scope is :named(_, first_test)
+        and identical(first_test, matches)
+    }
+  }
 }
 
 // A save that's cut short, added to or changed in one byte is refused, whatever the functions.

@@ -125,7 +125,7 @@ test "one name for two tests is accepted, but isn't saved" {
   }
 
   expect_garden_then_tools(catalog)
-  expect catalog.save() fails _
+  expect catalog.save() fails :ambiguous_scope("dept", 3)
 }
 
 test "one test may have two names" {
@@ -152,7 +152,7 @@ test "after loading, a name has the test that was supplied" {
   _ = catalog.save()
 
   catalog.add(named(4, "dept", "tools"))
-  expect catalog.save() fails _
+  expect catalog.save() fails :ambiguous_scope("dept", 4)
 }
 
 type Department = garden | tools | toys
@@ -174,7 +174,7 @@ test "a history is saved just when each name has one test, and then loads with t
         expect loaded.periods(sku) == catalog.periods(sku)
       }
     } else {
-      expect catalog.save() fails _
+      expect catalog.save() fails :ambiguous_scope(given, first) and clashes.get(given) == first
     }
   }
 }
@@ -183,7 +183,7 @@ fn is_in_garden(sku: Text) -> Bool { is_in_department(sku, "garden") }
 
 test "two functions are two tests, even if they cover the same keys" {
   other: Listing = Snapshot { time: 2, items: [], scope: :named("dept", is_in_garden) }
-  expect catalog_of([named(1, "dept", "garden"), other]).save() fails _
+  expect catalog_of([named(1, "dept", "garden"), other]).save() fails :ambiguous_scope("dept", 2)
 }
 
 fn is_longer(sku: Text, limit: F64) -> Bool { F64(sku.size) > limit }
@@ -191,7 +191,7 @@ fn is_longer(sku: Text, limit: F64) -> Bool { F64(sku.size) > limit }
 test "a test that was given a NaN can be saved, but isn't the same as any other" {
   first: Listing = Snapshot { time: 1, items: [], scope: :named("long", is_longer(_, 0.0 / 0.0)) }
   _ = catalog_of([first]).save()
-  expect catalog_of([first, Snapshot { ..first, time: 2 }]).save() fails _
+  expect catalog_of([first, Snapshot { ..first, time: 2 }]).save() fails :ambiguous_scope("long", 2)
 }
 
 test "what was settled for the newest time is still settled after loading" {
@@ -251,6 +251,7 @@ test "a key that was only ever absent keeps its period, and its place among the 
 test "a refusal to save or load says what's wrong" {
   not_saved: List<SaveRefusal<Int>> = [
     :unnamed_scope(2),
+    :ambiguous_scope("dept", 3),
     :too_deep,
     :lossy(:unreadable),
     :lossy(:wrong_key),
@@ -258,6 +259,7 @@ test "a refusal to save or load says what's wrong" {
   ]
   expect not_saved.map(refusal => "{refusal}") == [
     "the snapshot at 2 has a scope with no name, which can't be saved",
+    `the snapshot at 3 has a different test for the scope "dept" than an earlier one`,
     "the history holds a value that's nested too deeply to be saved",
     "the history holds a value that couldn't be read back once it was saved",
     "an item's key depends on something that isn't saved",
