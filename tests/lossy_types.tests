@@ -122,3 +122,39 @@ test "an item isn't saved if its type's rule needs a skipped field" {
   expect history_of_sales(Sales { sold: 1, views: 2 }).save() fails :lossy(:unreadable)
   _ = history_of_sales(Sales { sold: 0, views: 2 }).save()
 }
+
+// A key that's saved in small letters.
+data Code is Bytes { text: Text }
+
+Code is StandIn {
+  fn stand_in(self) -> Text { @text.lower_ascii() }
+  fn from_stand_in(take text: Text) -> Code? { Code { text } }
+}
+
+// A time that's saved without its hour.
+data Visit is Ordered { day: Int, hour: Int = 0 }
+Visit is Bytes { skip hour }
+
+type Register = History<Code, Text, Visit>
+
+fn code_of(text: Text) -> Code { Code { text } }
+fn is_same_text(a: Text, b: Text) -> Bool { a == b }
+
+test "a history isn't saved if an absence would move to another key" {
+  var register = Register.new(code_of, is_same_text)
+  register.add(Snapshot {
+    time: Visit { day: 1 },
+    items: [],
+    scope: :keys(Set.of([code_of("SAW")])),
+  })
+
+  expect register.at(code_of("saw"), Visit { day: 1 }) is :unknown(_, _)
+  expect register.save() fails _
+}
+
+test "a history isn't saved if an absence would move to another time" {
+  var register = Register.new(code_of, is_same_text)
+  register.add(Snapshot { time: Visit { day: 1, hour: 5 }, items: [], scope: :everything })
+  expect register.at(code_of("saw"), Visit { day: 1 }) is :unknown(_, _)
+  expect register.save() fails _
+}
