@@ -158,3 +158,46 @@ test "a history isn't saved if an absence would move to another time" {
   expect register.at(code_of("saw"), Visit { day: 1 }) is :unknown(_, _)
   expect register.save() fails _
 }
+
+type Spelling = small | capital | other
+type Portion = whole | only(Spelling) | nothing
+
+fn text_of(spelling: Spelling) -> Text {
+  match spelling {
+    :small => "saw"
+    :capital => "SAW"
+    :other => "hose"
+  }
+}
+
+test "whatever its keys and times lose, a history that's saved reads the same everywhere" (
+  visits: [(Few, Bool, Spelling?, Portion); 3],
+) {
+  var register = Register.new(code_of, is_same_text), has_loss = false
+  for (day, is_late, listed, portion) in visits.sorted_by(visit => (visit.0, visit.1)) {
+    register.add(Snapshot {
+      time: Visit { day, hour: if is_late { 1 } else { 0 } },
+      items: if listed is some(spelling) { [text_of(spelling)] } else { [] },
+      scope: match portion {
+        :whole => :everything
+        :only(spelling) => :keys(Set.of([code_of(text_of(spelling))]))
+        :nothing => :keys(Set())
+      },
+    }) catch :conflict(_, _) {
+      continue
+    }
+
+    has_loss = has_loss or is_late or listed is some(:capital) or portion is :only(:capital)
+    saved = register.save() catch refusal {
+      expect has_loss and refusal is :lossy(_)
+      continue
+    }
+
+    loaded = Register.load(saved, code_of, is_same_text)
+    expect loaded.latest == register.latest
+    for spelling in Spelling.all {
+      code = code_of(text_of(spelling))
+      expect loaded.periods(code) == register.periods(code)
+    }
+  }
+}
