@@ -165,7 +165,7 @@ fn main() -> u8 {
 
 A download should write to another name, and then rename that to tonight.json. It may do so during a run, and two jobs at once take turns. But a listing is only safe from the next download once a run has moved it.
 
-**Your types** say `is Bytes`. Text, numbers, dates, pairs and optional values need nothing, and nor does a program that never saves. In generic code, ask for `histories.Savable`. To change a type that you've saved, see `stet doc SCHEMAS`. A field that you `skip` is left out, and loads as its default.
+**Your types** say `is Bytes`. Text, numbers, dates, pairs and optional values need nothing, and nor does a program that never saves. In generic code, ask for `histories.Savable`. To change a type that you've saved, see `stet doc SCHEMAS`. A field of an item that you `skip` is left out, and loads as its default.
 
 **Name each scope that's a function.** A function can't be saved, yet it still says when a key that turns up later was absent. So `load` needs the test for every name that the history has ever used.
 
@@ -178,7 +178,7 @@ A download should write to another name, and then rename that to tonight.json. I
 | `:unnamed_scope(time)` | A scope was `:matching`. The time is the earliest such snapshot's. |
 | `:ambiguous_scope(name, time)` | That name was used for two tests. The time is that of the first snapshot whose test differs from the name's first. |
 | `:too_deep` | A `json.Tree` is over 100 levels deep, or a value of a recursive type passes the 256 levels that Stet's format can read. |
-| `:lossy(loss)` | Something that isn't saved, such as a field that you `skip`, is needed. Without it, two neighbors would be the same (`:unchanged(time)`, with the later one's start), an item would have another key (`:wrong_key`), or a value wouldn't be a valid one of its type (`:unreadable`). |
+| `:lossy(loss)` | Something that isn't saved, such as a field that you `skip`, is needed. Without it, two neighbors would be the same (`:unchanged(time)`, with the later one's start), an item would have another key (`:wrong_key`), a key or a time would come back as another (`:altered_key_or_time`), or a value wouldn't be a valid one of its type (`:unreadable`). |
 
 **`load` fails** with one of these, and never repairs a history or returns part of one. Each prints as a sentence. Stet doesn't print an optional, so for such a key call `refusal.describe(show_key)`.
 
@@ -267,7 +267,7 @@ After a correction, readings are only proved to match the items that were kept j
 
 **Where the proofs stop**
 - They're checked with Ints for keys, items and times. They hold for any key, sameness and scope functions, and any correction that has no effects.
-- An item of another type may not load as it was saved, since a field that you `skip` is lost. For any type, `save` checks on every call that its bytes load.
+- An item of another type may not load as it was saved, since a field that you `skip` is lost. For any type, `save` checks on every call that its bytes load, with the same keys and times.
 - Tests are compared with `==`. So two count as one even if they can tell apart their equal given values, such as 0.0 and -0.0, or one Set in two orders. The proofs leave that case out.
 - The proofs are about calls that return, and so don't rule out a panic. Indexes are proved to be in range, except in `correct`, where that's only tested. `stet add` still counts some proved ones as guards that could panic.
 - They trust what the standard library claims, some of which is only assumed. Those about loading also assume that two Maps are the same if they have the same entries in the same order.

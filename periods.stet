@@ -94,6 +94,20 @@ pub fn are_in_order<Item: Owned, Time: Ordered + Owned>(periods: [Period<Item, T
   true
 }
 
+pub fn have_same_times<Item: Owned, Time: Ordered + Owned>(
+  periods: [Period<Item, Time>],
+  others: [Period<Item, Time>],
+) -> Bool {
+  if periods.size != others.size { return false }
+  for at, period in periods {
+    if period.first_seen != others[at].first_seen or period.last_seen != others[at].last_seen {
+      return false
+    }
+  }
+
+  true
+}
+
 // Finds a period that's the same as the one before it.
 pub fn find_unchanged<Item: Owned, Time: Owned>(
   periods: [Period<Item, Time>],

@@ -31,7 +31,7 @@ pub type SaveRefusal<Time: Owned> =
 
 // What would go wrong on loading, because some value doesn't read back as it was written, as when a
 // field is skipped. These don't give the key, so that a refusal prints whatever the key's type.
-pub type Loss<Time: Owned> = unreadable | wrong_key | unchanged(time: Time)
+pub type Loss<Time: Owned> = unreadable | wrong_key | unchanged(time: Time) | altered_key_or_time
 
 pub SaveRefusal<Time: Shown + Owned> is Shown {
   fn text(self) -> Text {
@@ -45,6 +45,7 @@ pub SaveRefusal<Time: Shown + Owned> is Shown {
         "the history holds a value that couldn't be read back once it was saved"
       :lossy(:wrong_key) => "an item's key depends on something that isn't saved"
       :lossy(:unchanged(time)) => "a change at {time} is only in something that isn't saved"
+      :lossy(:altered_key_or_time) => "a key or a time would be a different one once it was saved"
     }
   }
 }
@@ -97,15 +98,26 @@ pub fn History.save<K: Savable, Item: Savable, Time: Savable>(self) -> List<u8>
   contents = @contents()
   tests = @scope_tests()
   saved = contents.into_save() else fail :too_deep
-  _ = History<K, Item, Time>.load(saved, @key_of, @is_same, tests) catch refusal {
+  loaded = History<K, Item, Time>.load(saved, @key_of, @is_same, tests) catch refusal {
     match refusal {
       :wrong_key(_) => fail :lossy(:wrong_key)
       :unchanged(_, time) => fail :lossy(:unchanged(time))
+      :damaged(:inconsistent) => fail :lossy(:altered_key_or_time)
       else => if @has_unreadable_json() { fail :too_deep } else { fail :lossy(:unreadable) }
     }
   }
 
+  // Such a save would load, and show absences where no snapshot saw them.
+  if not @has_same_keys_and_times(loaded) { fail :lossy(:altered_key_or_time) }
   saved
+}
+
+fn History.has_same_keys_and_times(self, other: History<K, Item, Time>) -> Bool {
+  @latest == other.latest
+    and @coverage.map(past => past.time) == other.coverage.map(past => past.time)
+    and @timelines.all((key, timeline) => {
+      other.timelines.get(key) is some(twin) and periods.have_same_times(timeline, twin)
+    })
 }
 
 // Returns none if they're too deep to write. It takes them, so that they're freed before a load.

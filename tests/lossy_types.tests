@@ -149,14 +149,14 @@ test "a history isn't saved if an absence would move to another key" {
   })
 
   expect register.at(code_of("saw"), Visit { day: 1 }) is :unknown(_, _)
-  expect register.save() fails _
+  expect register.save() fails :lossy(:altered_key_or_time)
 }
 
 test "a history isn't saved if an absence would move to another time" {
   var register = Register.new(code_of, is_same_text)
   register.add(Snapshot { time: Visit { day: 1, hour: 5 }, items: [], scope: :everything })
   expect register.at(code_of("saw"), Visit { day: 1 }) is :unknown(_, _)
-  expect register.save() fails _
+  expect register.save() fails :lossy(:altered_key_or_time)
 }
 
 type Spelling = small | capital | other

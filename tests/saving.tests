@@ -256,6 +256,7 @@ test "a refusal to save or load says what's wrong" {
     :lossy(:unreadable),
     :lossy(:wrong_key),
     :lossy(:unchanged(2)),
+    :lossy(:altered_key_or_time),
   ]
   expect not_saved.map(refusal => "{refusal}") == [
     "the snapshot at 2 has a scope with no name, which can't be saved",
@@ -264,6 +265,7 @@ test "a refusal to save or load says what's wrong" {
     "the history holds a value that couldn't be read back once it was saved",
     "an item's key depends on something that isn't saved",
     "a change at 2 is only in something that isn't saved",
+    "a key or a time would be a different one once it was saved",
   ]
 
   not_loaded: List<LoadRefusal<Text, Int>> = [
