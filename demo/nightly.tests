@@ -1,7 +1,8 @@
 import file_details
 import sim
 import server/scenarios {
-  main_host, power_loss, read_file, read_file_bytes, remove_file, run_command, write_file,
+  main_host, move_clock, power_loss, read_file, read_file_bytes, remove_file, run_command,
+  write_file,
 }
 
 const first_night = `{"date":"2026-03-01","is_garden_only":true,"products":[]}`
@@ -183,5 +184,29 @@ test "tonight.json may be a link, and only the link is thrown away" with scenari
     expect other_files().keys() == ["downloaded.json"]
       and not io.exists("tonight.json")
       and not io.exists("waiting-1.json")
+  })
+}
+
+fn set_clock(to: Moment) { move_clock(to - Clock.now()) }
+
+test "a listing that's dated after tomorrow is refused, and doesn't stop the real ones"
+    with scenarios {
+  scenarios.run(main, autostart: false, () => {
+    set_clock(march(5).start_of_day() + 3h)
+    download(saw_at(20, march(4)))
+    expect run_command("").exit_code == 0
+    saved = read_file_bytes("catalog.history")
+
+    for date in [Date { ..march(5), year: 2062 }, march(7)] {
+      download(saw_at(24, date))
+      refused = run_command("")
+      expect refused.exit_code == 1 and refused.stderr.contains("{date}")
+      expect read_file_bytes("catalog.history") == saved
+      expect other_files() == Map.of_pairs([("waiting-1.json", saw_at(24, date))])
+      remove_file("waiting-1.json")
+    }
+
+    download(saw_at(24, march(6)))
+    expect run_command("").exit_code == 0 and saved_catalog().latest == march(6)
   })
 }
