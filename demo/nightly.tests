@@ -210,3 +210,21 @@ test "a listing that's dated after tomorrow is refused, and doesn't stop the rea
     expect run_command("").exit_code == 0 and saved_catalog().latest == march(6)
   })
 }
+
+test "at any hour, a listing is added just when it's dated no later than tomorrow" with scenarios {
+  scenarios.run(main, autostart: false, () => {
+    today = each(march(5), march(31), Date { year: 2026, month: 12, day: 31 })
+    set_clock(today.start_of_day() + each(0s, 12h, 24h - 1s))
+    days_ahead = each(-400, -1, 0, 1, 2, 31, 365)
+    date = today.plus_days(days_ahead) else panic("it's near today")
+    download(saw_at(20, date))
+    exit_code = run_command("").exit_code
+
+    if days_ahead <= 1 {
+      expect exit_code == 0 and saved_catalog().latest == date
+    } else {
+      expect exit_code == 1 and read_file_bytes("catalog.history") is none
+      expect other_files().values() == [saw_at(20, date)]
+    }
+  })
+}
