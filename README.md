@@ -98,6 +98,12 @@ import you/histories { History, Snapshot }
 data Product is Bytes { sku: Text, dollars: Int }
 data Listing is Json { date: Date, is_garden_only: Bool, products: List<Product> }
 
+data FutureListing { date: Date }
+
+FutureListing is Shown {
+  fn text(self) -> LogLine { "its date, {@date}, is after tomorrow" }
+}
+
 type Catalog = History<Text, Product, Date>
 
 fn sku_of(product: Product) -> Text { product.sku }
@@ -135,6 +141,11 @@ fn take_listings() -> List<Path> {
 
 fn add_listing(edit catalog: Catalog, contents: [u8]) {
   listing = json.decode<Listing>(contents)
+
+  // Every night before a mistyped date would be out of order. It may be tomorrow east of UTC.
+  today = time.date(Clock.now())
+  if time.days_between(today, listing.date) > 1 { fail FutureListing { date: listing.date } }
+
   catalog.add(Snapshot {
     time: listing.date,
     items: listing.products,
@@ -162,6 +173,8 @@ fn main() -> u8 {
 ```
 
 **A run that fails or is killed leaves its listing in waiting-1.json,** or the next number if others are waiting, in the same folder as tonight.json. It's still in tonight.json if the run ended before moving it. The next run adds those that are waiting, in the order they came, and then tonight's. If it refuses a listing, it says which, goes on to the next, and exits with 1. It tries that one again on every run, until you mend it or remove it.
+
+**A snapshot can't be taken back, so earlier saves are worth keeping.** The package takes any time, and then refuses every older one. So the job refuses a listing that's dated after tomorrow, in UTC, and leaves the save alone. Don't leave such a listing waiting, or it's added when its date comes.
 
 A download should write to another name, and then rename that to tonight.json. It may do so during a run, and two jobs at once take turns. But a listing is only safe from the next download once a run has moved it.
 
@@ -278,7 +291,7 @@ After a correction, readings are only proved to match the items that were kept j
 - That a history remembers each scope's name, or its lack of one.
 - That `save` accepts every history that its table of refusals doesn't cover, when it gives `:too_deep` or `:lossy`, and that saving again gives the same bytes.
 - Which refusal `load` gives for intact bytes of this version, and what it names. That includes a scope with no test.
-- The nightly job, with a download, a second job, a kill, a power loss or a failing disk at each of its steps.
+- The nightly job, with a download, a second job, a kill, a power loss or a failing disk at each of its steps, and with dates around tomorrow.
 - The format's exact bytes, and a save's size and speed.
 - That a corrected history goes on just like one made from corrected listings, and that a correction is called once for each kept item.
 - The order of `keys` and `all_at`, before and after a correction, and the wording of a refusal.

@@ -8,6 +8,12 @@ import time { Date }
 data Product is Bytes { sku: Text, dollars: Int }
 data Listing is Json { date: Date, is_garden_only: Bool, products: List<Product> }
 
+data FutureListing { date: Date }
+
+FutureListing is Shown {
+  fn text(self) -> LogLine { "its date, {@date}, is after tomorrow" }
+}
+
 type Catalog = History<Text, Product, Date>
 
 fn sku_of(product: Product) -> Text { product.sku }
@@ -45,6 +51,11 @@ fn take_listings() -> List<Path> {
 
 fn add_listing(edit catalog: Catalog, contents: [u8]) {
   listing = json.decode<Listing>(contents)
+
+  // Every night before a mistyped date would be out of order. It may be tomorrow east of UTC.
+  today = time.date(Clock.now())
+  if time.days_between(today, listing.date) > 1 { fail FutureListing { date: listing.date } }
+
   catalog.add(Snapshot {
     time: listing.date,
     items: listing.products,
