@@ -203,6 +203,8 @@ A download should write to another name, and then rename that to tonight.json. I
 | `:wrong_key(saved_key)` | `key_of` gives a kept item a different key. |
 | `:unchanged(key, time)` | `is_same` calls two neighboring periods the same. The time is the later one's start. |
 
+So a save doesn't load with a looser sameness test, or once a field that the test read is dropped, if that makes two neighbors the same. To join them, first correct the history in the old program, and save it again.
+
 **Other changes to your functions can't be detected,** and that includes a scope's test that changes between runs. The history then loads, and treats every snapshot of that name as having had the test that you supply. So give a changed scope a new name, and keep the old one's test. Nor can `load` tell apart types that are written alike, such as a `Date` and an `Int`.
 
 ### The format
@@ -225,9 +227,11 @@ In version 1 the contents are one record in Stet's binary format (`stet doc BYTE
 | `latest` | The newest snapshot's time, or none. |
 
 ## Cost
-A history holds one item for each period, and not one for each sighting. `add` looks at each listed item and each key that the history knows, or with `:keys`, only at the listed items and that set. A new key is also tested against earlier scope functions. So for very many small snapshots, prefer `:keys`. In test/year.stet, 365 nights of 100,000 products made 1.8 million periods in 10 to 20 seconds and 300 MB.
+A history holds one item for each period, and not one for each sighting. `add` looks at each listed item and each key that the history knows, or with `:keys`, only at the listed items and that set. A new key is also tested against earlier scope functions. So for very many small snapshots, prefer `:keys`, from the start. After a year of small named ones, the first full listing of 100,000 products took 28 seconds to add if they came every five minutes, and six and a half minutes if every minute.
 
-That year's save is 70 MB, where its listings are 1 GB in the same encoding. Loading it, adding a night and saving took 0.6 seconds, against 13 to add every night. `save` copies the periods, so it briefly needs over twice the history's memory.
+In test/year.stet, 365 nights of 100,000 products made 1.8 million periods in 10 to 20 seconds and 300 MB.
+
+That year's save is 70 MB, where its listings are 1 GB in the same encoding. Loading it, adding a night and saving took 0.8 seconds, against 12 to add every night. `save` copies the periods, and then loads what it wrote, so it briefly needs over twice the history's memory.
 
 Correcting every price in that year took 0.2 seconds. `correct` keeps the old periods until all the new ones are ready, so it briefly needs memory for both.
 
