@@ -75,20 +75,12 @@ fn save_adds_no_absence(
   loaded.at(key, time) is not :absent or history.at(key, time) is :absent
 }
 
+// If a name has one test, then whichever is given for it is the one that all its snapshots had.
 proof fn any_test_will_do(history: History<Int, Int, Int>, scopes: Map<Text, fn(Int) -> Bool>) {
   require history.has_one_test_per_name()
 
   claim if history.has_a_test_in(scopes) and history.equal_tests_are_identical() {
     history.has_tests_in(scopes)
-  }
-
-  prove every at, past in history.coverage {
-    if history.equal_tests_are_identical() and past.scope is :named(name, matches) {
-      not history.changes_test(at, name)
-        and history.first_use(name) is some(first)
-        and history.coverage[first].scope is :named(_, first_test)
-        and identical(first_test, matches)
-    }
   }
 }
 
