@@ -1,27 +1,7 @@
 // Examples of correcting a history, as a user would write them.
-import bytes { Bytes }
-import histories { Boundary, History, Period, Snapshot }
-
-data Product is Bytes { sku: Text, price: Int, name: Text = "", note: Text = "" }
-
-type Catalog = History<Text, Product, Int>
-type Listing = Snapshot<Text, Product, Int>
-
-fn sku_of(product: Product) -> Text { product.sku }
-fn has_same_price(a: Product, b: Product) -> Bool { a.price == b.price }
-fn is_within_one(a: Product, b: Product) -> Bool { (a.price - b.price).abs() <= 1 }
-
-fn saw(price: Int) -> Product { Product { sku: "tools/saw", price } }
-fn hose(price: Int) -> Product { Product { sku: "garden/hose", price } }
-
-fn full(time: Int, items: List<Product>) -> Listing { Snapshot { time, items, scope: :everything } }
-
-fn period(item: Product?, first_seen: Int, last_seen: Int) -> Period<Product, Int> {
-  Period { item, first_seen, last_seen }
-}
-
-fn catalog_of(snapshots: [Listing]) -> Catalog {
-  histories.condense(snapshots, sku_of, has_same_price)
+import histories { Boundary, History, Snapshot }
+import ./helpers {
+  Catalog, Product, catalog_of, full, hose, is_within_one, load, period, saw, sku_of, spot_check,
 }
 
 fn in_cents(product: Product, _first_seen: Int) -> Product {
@@ -113,7 +93,7 @@ test "a note that was emptied isn't in the next save" {
   saved = catalog.save()
   expect not saved.contains("private remark")
 
-  loaded = Catalog.load(saved, sku_of, has_same_price)
+  loaded = load(saved)
   expect loaded.at("tools/saw", 1) == :present(saw(20)) and loaded.at("tools/saw", 2) == :absent
 }
 
@@ -136,7 +116,7 @@ test "neighbors that become the same are joined, so the save still loads" {
   catalog.correct(night_two_in_dollars)
   expect catalog.periods("tools/saw") == [period(saw(20), 1, 4)]
   expect catalog.boundaries("tools/saw").map(boundary => boundary.change) == [:appeared(saw(20))]
-  expect Catalog.load(catalog.save(), sku_of, has_same_price) == catalog
+  expect load(catalog.save()) == catalog
 }
 
 test "a joined period keeps its first item, and spans the gap" {
@@ -174,10 +154,7 @@ test "a correction is called once for each kept item, with its own period's star
 }
 
 test "a key that was only ever absent keeps its absence and its place" {
-  var catalog = catalog_of([
-    Snapshot { time: 1, items: [], scope: :keys(Set.of(["tools/saw"])) },
-    full(2, [hose(9)]),
-  ])
+  var catalog = catalog_of([spot_check(1, ["tools/saw"], []), full(2, [hose(9)])])
 
   catalog.correct(in_cents)
   expect catalog.keys() == ["garden/hose"]

@@ -1,62 +1,43 @@
 // Saves histories whose types don't always read back as they were written.
 import bytes { Bytes }
 import histories { History, Period, Snapshot }
-
-data Product { sku: Text, dollars: Int, views: Int = 0 }
-Product is Bytes { skip views }
-
-type Catalog = History<Text, Product, Int>
-
-fn sku_of(product: Product) -> Text { product.sku }
-fn sku_and_views(product: Product) -> Text { "{product.sku}/{product.views}" }
-fn is_equal(a: Product, b: Product) -> Bool { a == b }
-fn has_same_price(a: Product, b: Product) -> Bool { a.dollars == b.dollars }
-
-fn saw(dollars: Int, views: Int) -> Product { Product { sku: "tools/saw", dollars, views } }
-
-// Lists one product on each night, from night 1.
-fn catalog_of(
-  products: [Product],
-  take key_of: fn(Product) -> Text,
-  take is_same: fn(Product, Product) -> Bool,
-) -> Catalog {
-  var catalog = Catalog.new(key_of, is_same)
-  for at, product in products {
-    catalog.add(Snapshot { time: at + 1, items: [product], scope: :everything })
-  }
-
-  catalog
+import ./helpers {
+  Catalog, Listing, Product, catalog_of, full, has_same_price, is_equal, load, period, saw, sku_of,
 }
 
-fn period(item: Product, first_seen: Int, last_seen: Int) -> Period<Product, Int> {
-  Period { item, first_seen, last_seen }
+fn sku_and_views(product: Product) -> Text { "{product.sku}/{product.views}" }
+
+// Lists one product on each night, from night 1.
+fn one_a_night(products: [Product]) -> List<Listing> {
+  List.filled_by(products.size, at => full(at + 1, [products[at]]))
 }
 
 test "a history isn't saved if only a skipped field parts two periods, but can still be added to" {
-  var catalog = catalog_of([saw(20, 1), saw(20, 2)], sku_of, is_equal)
+  var catalog = catalog_of(one_a_night([saw(20, views: 1), saw(20, views: 2)]), is_equal)
   expect catalog.save() fails :lossy(:unchanged(2))
-  expect catalog.periods("tools/saw") == [period(saw(20, 1), 1, 1), period(saw(20, 2), 2, 2)]
+  expect catalog.periods("tools/saw")
+    == [period(saw(20, views: 1), 1, 1), period(saw(20, views: 2), 2, 2)]
 
-  catalog.add(Snapshot { time: 3, items: [saw(20, 2)], scope: :everything })
+  catalog.add(full(3, [saw(20, views: 2)]))
   expect catalog.latest == 3
 }
 
 test "a skipped field is just left out if the save loads without it" {
-  changed = catalog_of([saw(20, 1), saw(24, 2)], sku_of, is_equal).save()
+  changed = catalog_of(one_a_night([saw(20, views: 1), saw(24, views: 2)]), is_equal).save()
   expect Catalog.load(changed, sku_of, is_equal).periods("tools/saw")
-    == [period(saw(20, 0), 1, 1), period(saw(24, 0), 2, 2)]
+    == [period(saw(20), 1, 1), period(saw(24), 2, 2)]
 
-  unchanged = catalog_of([saw(20, 1), saw(20, 2)], sku_of, has_same_price).save()
-  expect Catalog.load(unchanged, sku_of, has_same_price).periods("tools/saw")
-    == [period(saw(20, 0), 1, 2)]
+  unchanged = catalog_of(one_a_night([saw(20, views: 1), saw(20, views: 2)])).save()
+  expect load(unchanged).periods("tools/saw") == [period(saw(20), 1, 2)]
 }
 
 test "a key that reads a skipped field is only saved if the field has its default" {
-  expect catalog_of([saw(20, 1)], sku_and_views, has_same_price).save() fails :lossy(:wrong_key)
+  viewed = catalog_of([full(1, [saw(20, views: 1)])], key_of: sku_and_views)
+  expect viewed.save() fails :lossy(:wrong_key)
 
-  saved = catalog_of([saw(20, 0)], sku_and_views, has_same_price).save()
+  saved = catalog_of([full(1, [saw(20, views: 0)])], key_of: sku_and_views).save()
   expect Catalog.load(saved, sku_and_views, has_same_price).periods("tools/saw/0")
-    == [period(saw(20, 0), 1, 1)]
+    == [period(saw(20), 1, 1)]
 }
 
 type Few = Int where 0 <= it <= 2
@@ -77,8 +58,8 @@ test "whatever the functions read, a history is saved just when it's a history w
   key_of: fn(Product) -> Text = each(sku_of, sku_and_views)
   is_same: fn(Product, Product) -> Bool =
     each(is_equal, has_same_price, has_no_more_views, has_more_views)
-  products = nights.map(((sku, dollars, views)) => Product { sku: "{sku}", dollars, views })
-  catalog = catalog_of(products, key_of, is_same)
+  products = nights.map(((sku, price, views)) => Product { sku: "{sku}", price, views })
+  catalog = catalog_of(one_a_night(products), is_same, key_of)
 
   var keeps_rules = true
   for key in catalog.keys() {

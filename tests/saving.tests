@@ -1,68 +1,25 @@
 // Examples of saving and loading, as a user would write them.
-import bytes { Bytes }
-import histories { Boundary, History, LoadRefusal, Period, SaveRefusal, Snapshot }
+import histories { Boundary, LoadRefusal, SaveRefusal, Snapshot }
+import ./helpers {
+  Catalog, Listing, Product, catalog_of, full, has_same_price, hose, is_in_department,
+  is_within_one, load, named, period, saw, sku_of, spot_check, unnamed,
+}
 
-data Product is Bytes { sku: Text, cents: Int }
-
-type Catalog = History<Text, Product, Int>
-type Listing = Snapshot<Text, Product, Int>
-
-fn sku_of(product: Product) -> Text { product.sku }
 fn sku_in_capitals(product: Product) -> Text { product.sku.upper_ascii() }
 
 fn sku_unless_dear(product: Product) -> Text {
-  if product.cents > 500 { "" } else { product.sku }
-}
-
-fn has_same_price(a: Product, b: Product) -> Bool { a.cents == b.cents }
-fn is_within_a_cent(a: Product, b: Product) -> Bool { (a.cents - b.cents).abs() <= 1 }
-fn is_in_department(sku: Text, name: Str) -> Bool { sku.starts_with("{name}/") }
-
-fn saw(cents: Int) -> Product { Product { sku: "tools/saw", cents } }
-fn hose(cents: Int) -> Product { Product { sku: "garden/hose", cents } }
-
-fn full(time: Int, items: List<Product>) -> Listing { Snapshot { time, items, scope: :everything } }
-
-fn department(time: Int, name: Str, items: List<Product>) -> Listing {
-  Snapshot { time, items, scope: :named(name, is_in_department(_, name)) }
-}
-
-fn unnamed(time: Int) -> Listing {
-  Snapshot { time, items: [], scope: :matching(is_in_department(_, "garden")) }
-}
-
-fn saw_is_missing(time: Int) -> Listing {
-  Snapshot { time, items: [], scope: :keys(Set.of(["tools/saw"])) }
-}
-
-fn period(item: Product?, first_seen: Int, last_seen: Int) -> Period<Product, Int> {
-  Period { item, first_seen, last_seen }
-}
-
-fn catalog_of(snapshots: [Listing]) -> Catalog {
-  histories.condense(snapshots, sku_of, has_same_price)
-}
-
-fn load(saved: [u8], departments: [Str] = []) -> Catalog {
-  var scopes = Map<Text, fn(Text) -> Bool>()
-  for name in departments { scopes[name] = is_in_department(_, name) }
-  Catalog.load(saved, sku_of, has_same_price, scopes)
+  if product.price > 500 { "" } else { product.sku }
 }
 
 fn four_nights() -> Catalog {
-  catalog_of([
-    full(1, [saw(20)]),
-    full(2, [saw(20)]),
-    department(3, "garden", []),
-    full(4, [saw(24)]),
-  ])
+  catalog_of([full(1, [saw(20)]), full(2, [saw(20)]), named(3, "garden", []), full(4, [saw(24)])])
 }
 
 test "a loaded history carries on from where it was saved" {
   saved = four_nights().save()
-  var catalog = load(saved, ["garden"])
+  var catalog = load(saved, [("garden", "garden")])
   expect catalog == four_nights() and catalog.save() == saved
-  expect catalog.add(department(3, "garden", [])) fails :out_of_order(3, 4)
+  expect catalog.add(named(3, "garden", [])) fails :out_of_order(3, 4)
 
   catalog.add(full(5, [saw(24)]))
   expect catalog.periods("tools/saw") == [period(saw(20), 1, 2), period(saw(24), 4, 5)]
@@ -70,16 +27,13 @@ test "a loaded history carries on from where it was saved" {
 }
 
 test "a named scope needs its test, and still says when a new product was absent" {
-  saved = catalog_of([
-    department(1, "garden", []),
-    department(2, "tools", [saw(20)]),
-    department(3, "garden", []),
-  ]).save()
+  saved = catalog_of([named(1, "garden", []), named(2, "tools", [saw(20)]), named(3, "garden", [])])
+    .save()
 
-  expect load(saved, ["tools"]) fails :missing_scope("garden")
+  expect load(saved, [("tools", "tools")]) fails :missing_scope("garden")
 
-  var catalog = load(saved, ["garden", "tools", "toys"])
-  catalog.add(department(4, "garden", [hose(9)]))
+  var catalog = load(saved, [("garden", "garden"), ("tools", "tools"), ("toys", "toys")])
+  catalog.add(named(4, "garden", [hose(9)]))
   expect catalog.periods("garden/hose") == [period(none, 1, 3), period(hose(9), 4, 4)]
   expect catalog.boundaries("garden/hose")
     == [Boundary { change: :appeared(hose(9)), old_last_seen: 3, new_first_seen: 4 }]
@@ -89,7 +43,12 @@ test "a named scope needs its test, and still says when a new product was absent
 }
 
 test "a history with an unnamed scope isn't saved, but can still be added to" {
-  var catalog = catalog_of([full(1, [saw(20)]), unnamed(2), unnamed(3), full(4, [saw(20)])])
+  var catalog = catalog_of([
+    full(1, [saw(20)]),
+    unnamed(2, "garden", []),
+    unnamed(3, "garden", []),
+    full(4, [saw(20)]),
+  ])
   expect catalog.save() fails :unnamed_scope(2)
 
   catalog.add(full(5, [saw(20)]))
@@ -98,19 +57,8 @@ test "a history with an unnamed scope isn't saved, but can still be added to" {
 
 test "the scope of a refused snapshot doesn't matter to saving or loading" {
   var catalog = catalog_of([full(5, [saw(20)])])
-  expect catalog.add(each(unnamed(4), department(4, "toys", []))) fails :out_of_order(4, 5)
+  expect catalog.add(each(unnamed(4, "garden", []), named(4, "toys", []))) fails :out_of_order(4, 5)
   expect load(catalog.save()) == catalog
-}
-
-// An empty snapshot, whose name needn't be its department's.
-fn named(time: Int, name: Str, covered: Str) -> Listing {
-  Snapshot { time, items: [], scope: :named(name, is_in_department(_, covered)) }
-}
-
-fn load_named(saved: [u8], departments: [(Str, Str)]) -> Catalog {
-  var scopes = Map<Text, fn(Text) -> Bool>()
-  for (name, covered) in departments { scopes[name] = is_in_department(_, covered) }
-  Catalog.load(saved, sku_of, has_same_price, scopes)
 }
 
 fn expect_garden_then_tools(catalog: Catalog) {
@@ -121,7 +69,7 @@ fn expect_garden_then_tools(catalog: Catalog) {
 test "one name for two tests is accepted, but isn't saved" {
   var catalog = Catalog.new(sku_of, has_same_price)
   for night in 1..=4 {
-    catalog.add(named(night, "dept", if night <= 2 { "garden" } else { "tools" }))
+    catalog.add(named(night, if night <= 2 { "garden" } else { "tools" }, [], name: "dept"))
   }
 
   expect_garden_then_tools(catalog)
@@ -130,12 +78,12 @@ test "one name for two tests is accepted, but isn't saved" {
 
 test "one test may have two names" {
   saved = catalog_of([
-    named(1, "dept", "garden"),
-    named(2, "yard", "garden"),
-    named(3, "tools", "tools"),
-    named(4, "tools", "tools"),
+    named(1, "garden", [], name: "dept"),
+    named(2, "garden", [], name: "yard"),
+    named(3, "tools", []),
+    named(4, "tools", []),
   ]).save()
-  expect_garden_then_tools(load_named(saved, [
+  expect_garden_then_tools(load(saved, [
     ("dept", "garden"),
     ("yard", "garden"),
     ("tools", "tools"),
@@ -143,15 +91,16 @@ test "one test may have two names" {
 }
 
 test "after loading, a name has the test that was supplied" {
-  saved = catalog_of([named(1, "dept", "garden"), named(2, "dept", "garden")]).save()
-  var catalog = load_named(saved, [("dept", "garden")])
-  expect catalog.add(named(1, "dept", "tools")) fails :out_of_order(1, 2)
+  saved =
+    catalog_of([named(1, "garden", [], name: "dept"), named(2, "garden", [], name: "dept")]).save()
+  var catalog = load(saved, [("dept", "garden")])
+  expect catalog.add(named(1, "tools", [], name: "dept")) fails :out_of_order(1, 2)
   expect catalog.save() == saved
 
-  catalog.add(named(3, "dept", "GARDEN".lower_ascii()))
+  catalog.add(named(3, "GARDEN".lower_ascii(), [], name: "dept"))
   _ = catalog.save()
 
-  catalog.add(named(4, "dept", "tools"))
+  catalog.add(named(4, "tools", [], name: "dept"))
   expect catalog.save() fails :ambiguous_scope("dept", 4)
 }
 
@@ -163,13 +112,13 @@ test "a history is saved just when each name has one test, and then loads with t
   var catalog = Catalog.new(sku_of, has_same_price)
   var firsts = Map<Str, Str>(), clashes = Map<Str, Int>()
   for time, (name, covered) in nights {
-    catalog.add(named(time, name.name, covered.name))
+    catalog.add(named(time, covered.name, [], name: name.name))
     if firsts.get_or_insert(name.name, covered.name) != covered.name {
       _ = clashes.get_or_insert(name.name, time)
     }
 
     if clashes.is_empty() {
-      loaded = load_named(catalog.save(), firsts.map((given, first) => (given, first)))
+      loaded = load(catalog.save(), firsts.map((given, first) => (given, first)))
       for sku in ["garden/hose", "tools/saw", "toys/kite"] {
         expect loaded.periods(sku) == catalog.periods(sku)
       }
@@ -183,7 +132,8 @@ fn is_in_garden(sku: Text) -> Bool { is_in_department(sku, "garden") }
 
 test "two functions are two tests, even if they cover the same keys" {
   other: Listing = Snapshot { time: 2, items: [], scope: :named("dept", is_in_garden) }
-  expect catalog_of([named(1, "dept", "garden"), other]).save() fails :ambiguous_scope("dept", 2)
+  catalog = catalog_of([named(1, "garden", [], name: "dept"), other])
+  expect catalog.save() fails :ambiguous_scope("dept", 2)
 }
 
 fn is_longer(sku: Text, limit: F64) -> Bool { F64(sku.size) > limit }
@@ -196,8 +146,8 @@ test "a test that was given a NaN can be saved, but isn't the same as any other"
 
 test "what was settled for the newest time is still settled after loading" {
   nights = [full(1, [saw(500)]), full(2, [saw(501)])]
-  saved = histories.condense(nights, sku_of, is_within_a_cent).save()
-  var catalog = Catalog.load(saved, sku_of, is_within_a_cent)
+  saved = histories.condense(nights, sku_of, is_within_one).save()
+  var catalog = Catalog.load(saved, sku_of, is_within_one)
   expect catalog.add(full(2, [saw(502)])) fails :conflict("tools/saw", 2)
 
   catalog.add(full(3, [saw(502)]))
@@ -206,10 +156,10 @@ test "what was settled for the newest time is still settled after loading" {
 
 test "a sameness test is refused only if it calls two neighbors the same" {
   together = catalog_of([full(1, [saw(500)]), full(2, [saw(501)])]).save()
-  expect Catalog.load(together, sku_of, is_within_a_cent) fails :unchanged("tools/saw", 2)
+  expect Catalog.load(together, sku_of, is_within_one) fails :unchanged("tools/saw", 2)
 
   apart = catalog_of([full(1, [saw(500)]), full(2, []), full(3, [saw(501)])]).save()
-  expect Catalog.load(apart, sku_of, is_within_a_cent).periods("tools/saw")
+  expect Catalog.load(apart, sku_of, is_within_one).periods("tools/saw")
     == [period(saw(500), 1, 1), period(none, 2, 2), period(saw(501), 3, 3)]
 }
 
@@ -221,14 +171,15 @@ test "a key function is refused if it gives any kept item a different key" {
 
 test "a save that's cut short, added to or changed in any one byte is refused" {
   saved = four_nights().save()
-  for size in 0..saved.size { expect load(saved[..size], ["garden"]) fails :damaged(_) }
-  expect load(concat([saved, " "]), ["garden"]) fails :damaged(:wrong_size)
+  scopes = [("garden", "garden")]
+  for size in 0..saved.size { expect load(saved[..size], scopes) fails :damaged(_) }
+  expect load(concat([saved, " "]), scopes) fails :damaged(:wrong_size)
 
   for at in 0..saved.size {
     for bits in 1..=255 {
       var changed = copy saved
       changed[at] ^= u8(bits)
-      expect load(changed, ["garden"]) fails :damaged(_)
+      expect load(changed, scopes) fails :damaged(_)
     }
   }
 }
@@ -239,13 +190,13 @@ test "an empty history saves and loads" {
 }
 
 test "a key that was only ever absent keeps its period, and its place among the keys" {
-  var catalog = load(catalog_of([saw_is_missing(7)]).save())
+  var catalog = load(catalog_of([spot_check(7, ["tools/saw"], [])]).save())
   expect catalog.keys() == [] and catalog.periods("tools/saw") == [period(none, 7, 7)]
   expect catalog.add(full(6, [])) fails :out_of_order(6, 7)
 
   both = full(8, [hose(9), saw(20)])
   catalog.add(both)
-  expect catalog.keys() == catalog_of([saw_is_missing(7), both]).keys()
+  expect catalog.keys() == catalog_of([spot_check(7, ["tools/saw"], []), both]).keys()
 }
 
 test "a refusal to save or load says what's wrong" {
