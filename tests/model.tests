@@ -9,10 +9,14 @@ type Day = Int where 0 <= it <= 11
 
 data Product { sku: Int, cents: Int }
 
-// Only the first of these is an equivalence.
+// The sameness tests. Only the first is an equivalence, and by the last two an item can differ from
+// itself.
 type Sameness = same_price | within_a_cent | no_dearer | nothing_is_same | three_is_nan
 
-type Portion = whole | named(List<Sku>) | from_sku(Sku) | department(Sku)
+// A case for each kind of scope, under the package's name for it. The two that are functions cover
+// every SKU from the lowest up.
+type Portion = everything | keys(List<Sku>) | matching(lowest: Sku) | named(lowest: Sku)
+
 data Night { day: Day, prices: List<(Sku, Cents)>, portion: Portion }
 data Sighting { day: Int, product: Product? }
 
@@ -46,19 +50,19 @@ fn snapshot_of(night: Night) -> Snapshot<Int, Product, Int> {
     time: night.day,
     items: night.prices.map(((sku, cents)) => Product { sku, cents }),
     scope: match night.portion {
-      :whole => :everything
-      :named(names) => :keys(Set.of(names.map(sku => Int(sku))))
-      :from_sku(lowest) => :matching(is_at_least(_, lowest))
-      :department(lowest) => :named("from {lowest}", is_at_least(_, lowest))
+      :everything => :everything
+      :keys(keys) => :keys(Set.of(keys.map(sku => Int(sku))))
+      :matching(lowest) => :matching(is_at_least(_, lowest))
+      :named(lowest) => :named("from {lowest}", is_at_least(_, lowest))
     },
   }
 }
 
 fn is_covered(sku: Int, portion: Portion) -> Bool {
   match portion {
-    :whole => true
-    :named(names) => names.any(name => name == sku)
-    :from_sku(lowest) | :department(lowest) => sku >= lowest
+    :everything => true
+    :keys(keys) => keys.any(key => key == sku)
+    :matching(lowest) | :named(lowest) => sku >= lowest
   }
 }
 
@@ -246,7 +250,7 @@ test "partial snapshots of one catalog are accepted, however many share a day" (
   saves: List<(Day, Portion)>,
   catalogs: [[Cents?; 4]; 3],
 ) {
-  // The other tests say that an item differs from itself, so their overlaps needn't agree.
+  // Under a sameness test by which an item differs from itself, the overlaps needn't agree.
   sameness: Sameness = each(:same_price, :within_a_cent, :no_dearer)
   var nights = List<Night>()
   for (number, portion) in saves {
@@ -277,7 +281,7 @@ test "ties within a tolerance are accepted, in one snapshot or several" (
       prices.push((sku, if is_dearer and cents < 3 { cents + 1 } else { cents }))
     }
 
-    nights.push(Night { day, prices, portion: :named([]) })
+    nights.push(Night { day, prices, portion: :keys([]) })
   }
 
   catalog = histories.condense(nights.map(snapshot_of), sku_of, is_same(_, _, :within_a_cent))
@@ -288,12 +292,12 @@ test "every short history of one product agrees with the model" {
   sameness = each(Sameness.all)
   days: List<Day> = each([1, 3, 5, 7], [1, 3, 3, 5])
   choices: List<(List<(Sku, Cents)>, Portion)> = [
-    ([], :whole),
-    ([], :named([0])),
-    ([], :from_sku(1)),
-    ([(0, 0)], :whole),
-    ([(0, 1)], :named([])),
-    ([(0, 2)], :from_sku(0)),
+    ([], :everything),
+    ([], :keys([0])),
+    ([], :matching(1)),
+    ([(0, 0)], :everything),
+    ([(0, 1)], :keys([])),
+    ([(0, 2)], :matching(0)),
   ]
 
   for number in 0..choices.size.pow(days.size) {
@@ -327,15 +331,15 @@ test "a history that's saved and loaded every night is like one that never was" 
   sameness: Sameness,
   is_orderly: Bool,
 ) {
-  var named = if is_orderly { nights.sorted_by(night => night.day) } else { nights }
-  for edit night in named {
-    if night.portion is :from_sku(lowest) { night.portion = :department(lowest) }
+  var savable = if is_orderly { nights.sorted_by(night => night.day) } else { nights }
+  for edit night in savable {
+    if night.portion is :matching(lowest) { night.portion = :named(lowest) }
     if is_orderly { night.prices = Map.of_pairs(night.prices).into_list() }
   }
 
   var original = Catalog.new(sku_of, is_same(_, _, sameness))
   var loaded = reloaded(original, sameness), accepted = List<Night>()
-  for night in named {
+  for night in savable {
     refusal = refusal_on_adding(edit original, night)
     expect refusal_on_adding(edit loaded, night) == refusal
     if refusal is none { accepted.push(night) }
@@ -357,7 +361,7 @@ test "loading with another sameness test is refused just when it would join two 
     nights.push(Night {
       day,
       prices: if price is some(cents) { [(0, cents)] } else { [] },
-      portion: :whole,
+      portion: :everything,
     })
   }
 
@@ -442,7 +446,7 @@ fn correct_and_check(edit catalog: Catalog, correction: Correction, sameness: Sa
 test "a corrected history goes on as if the corrected items had been listed" (
   steps: List<(Night, Correction?)>,
 ) {
-  // The other tests say that an item differs from itself, so listing it again would split its run.
+  // Under a sameness test by which an item differs from itself, relisting it would split its run.
   sameness: Sameness = each(:same_price, :within_a_cent, :no_dearer)
   var catalog = Catalog.new(sku_of, is_same(_, _, sameness)), accepted = List<Night>()
   for (given, maybe_correction) in steps.sorted_by(step => step.0.day) {
@@ -475,7 +479,7 @@ test "corrections keep their rules under any sameness test, and the history stil
   var catalog = Catalog.new(sku_of, is_same(_, _, sameness))
   for day, price in prices {
     listed: List<(Sku, Cents)> = if price is some(cents) { [(0, cents)] } else { [] }
-    catalog.add(snapshot_of(Night { day, prices: listed, portion: :department(0) }))
+    catalog.add(snapshot_of(Night { day, prices: listed, portion: :named(0) }))
   }
 
   for correction in corrections {
