@@ -5,23 +5,29 @@ import server/scenarios {
   write_file,
 }
 
-const first_night = `{"date":"2026-03-01","is_garden_only":true,"products":[]}`
-
-const second_night =
-  `{"date":"2026-03-02","is_garden_only":false,"products":[{"sku":"garden/hose","dollars":9}]}`
-
+// A full listing for March 1 with just the saw, and one of the garden for March 2 with the hose.
 const saw_night =
   `{"date":"2026-03-01","is_garden_only":false,"products":[{"sku":"tools/saw","dollars":20}]}`
 
 const hose_night =
   `{"date":"2026-03-02","is_garden_only":true,"products":[{"sku":"garden/hose","dollars":9}]}`
 
-// By this file operation the job has moved the listing. Until then it hasn't read it either, and a
-// download just replaces it.
+// Points in a run, counted in file operations. By the first the job has moved the listing. Until
+// then it hasn't read it either, and a download just replaces it. At the second it has read the
+// listing and is writing the save, so it has yet to remove the listing.
 const first_with_listing = 10
+const while_saving = 16
 const past_the_last_operation = 40
 
 fn march(day: Int) -> Date { Date.of(2026, 3, day) else panic("March has that day") }
+
+fn listing_of(date: Date, products: List<Product>, is_garden_only: Bool = false) -> Text {
+  json.encode(Listing { date, is_garden_only, products })
+}
+
+fn saw_at(dollars: Int, date: Date) -> Text {
+  listing_of(date, [Product { sku: "tools/saw", dollars }])
+}
 
 fn download(listing: Str) { write_file("tonight.json", listing) }
 
@@ -50,7 +56,10 @@ fn expect_both_nights() {
 test "the job starts a history on its first night, and carries on from it on the next"
     with scenarios {
   scenarios.run(main, autostart: false, () => {
-    for listing in [first_night, second_night] {
+    // Only the saved scope of the first night can say that the hose was absent then.
+    empty_garden = listing_of(march(1), [], is_garden_only: true)
+    with_hose = listing_of(march(2), [Product { sku: "garden/hose", dollars: 9 }])
+    for listing in [empty_garden, with_hose] {
       download(listing)
       expect run_command("").exit_code == 0 and other_files().is_empty()
     }
@@ -62,10 +71,10 @@ test "the job starts a history on its first night, and carries on from it on the
 test "a damaged history stops the job, which keeps both files" with scenarios {
   scenarios.run(main, autostart: false, () => {
     write_file("catalog.history", "junk")
-    download(second_night)
+    download(hose_night)
     expect run_command("").exit_code == 1
     expect read_file("catalog.history") == "junk"
-    expect other_files() == Map.of_pairs([("waiting-1.json", second_night)])
+    expect other_files() == Map.of_pairs([("waiting-1.json", hose_night)])
   })
 }
 
@@ -73,7 +82,7 @@ test "a listing that arrives during a run is added by the next run" with scenari
   scenarios.run(main, autostart: false, () => {
     download(saw_night)
     (first, arrival) = sim.pause_at_file_operation(
-      first_with_listing + 6,
+      while_saving,
       1m,
       () => run_command(""),
       _ => download(hose_night),
@@ -131,14 +140,6 @@ test "whatever stops a run, its listing outlasts the next download and is then a
     expect run_command("").exit_code == 0
     power_loss()
     expect_both_nights()
-  })
-}
-
-fn saw_at(dollars: Int, date: Date) -> Text {
-  json.encode(Listing {
-    date,
-    is_garden_only: false,
-    products: [Product { sku: "tools/saw", dollars }],
   })
 }
 
