@@ -9,6 +9,18 @@ const nights = 365
 
 data Product is Bytes { sku: Text, name: Text, cents: Int }
 
+type Catalog = History<Text, Product, Int>
+
+// A year's history, with its save from before the last night, the time that adding took and the
+// size of its listings as bytes.
+data Year { history: Catalog, yesterday: List<u8>, adding: Duration, listings_size: Int }
+
+data CheckFailed { reason: Text }
+
+CheckFailed is Shown {
+  fn text(self) -> LogLine { "{@reason}" }
+}
+
 fn sku_of(product: Product) -> Text { product.sku }
 fn is_same(kept: Product, new: Product) -> Bool { kept == new }
 fn is_in_department(sku: Text, prefix: Str) -> Bool { sku.starts_with(prefix) }
@@ -60,36 +72,8 @@ fn is_right(reading: Reading<Product, Int>, night: Int, number: Int) -> Bool {
     and (after.item, after.first_seen) == (product_on(night + 1, number), night + 1)
 }
 
-fn nightly_job(saved: [u8], tonight: Snapshot<Text, Product, Int>) -> List<u8> {
-  var history = History<Text, Product, Int>.load(saved, sku_of, is_same, Map.of_pairs([
-    ("3", is_in_department(_, "3/")),
-  ]))
-  history.add(tonight)
-  history.save()
-}
-
-// This makes about half of the price changes vanish, so their periods have to be joined.
-fn rounded(product: Product) -> Product { Product { ..product, cents: product.cents.round_up(2) } }
-
-// Makes the history that there would have been if the listings had been rounded.
-fn rounded_year(products: Int) -> History<Text, Product, Int> {
-  var history = History<Text, Product, Int>.new(sku_of, is_same)
-  for night in 0..nights {
-    snapshot = snapshot_on(night, products)
-    history.add(Snapshot { ..snapshot, items: snapshot.items.map(rounded) })
-  }
-
-  history
-}
-
-fn main() -> u8 {
-  requested: Int? = if Env.args().first() is some(arg) { arg.to_int() } else { 20_000 }
-  products = requested else {
-    Log.line("usage: year [PRODUCTS]")
-    return 2
-  }
-
-  var history = History<Text, Product, Int>.new(sku_of, is_same), adding = 0s
+fn build_year(products: Int) -> Year {
+  var history = Catalog.new(sku_of, is_same), adding = 0s
   var listings_size = 0, yesterday = List<u8>()
   for night in 0..nights {
     if night == nights - 1 { yesterday = history.save() }
@@ -100,59 +84,98 @@ fn main() -> u8 {
     adding += Clock.monotonic() - start
   }
 
+  periods = history.keys().sum(sku => history.periods(sku).size)
+  Console.print("{nights} nights of {products} products made {periods} periods in {adding}")
+  Year { history, yesterday, adding, listings_size }
+}
+
+fn check_each_product(history: Catalog, products: Int) {
   for number in 0..products {
     sku = sku_for(number)
     for night in 0..nights {
       if not is_right(history.at(sku, night), night, number) {
-        Log.line("{sku} is wrong on night {night}")
-        return 1
+        fail CheckFailed { reason: "{sku} is wrong on night {night}" }
       }
     }
   }
+}
 
+fn check_whole_nights(history: Catalog, products: Int) {
   // These are the first night and the last, and two partial ones.
   for night in [0, 6, 181, nights - 1] {
     readings = history.all_at(night)
     if readings.size != products {
-      Log.line("night {night} has {readings.size} products")
-      return 1
+      fail CheckFailed { reason: "night {night} has {readings.size} products" }
     }
 
     for number in 0..products {
       sku = sku_for(number)
       if not (readings.get(sku) is some(reading) and is_right(reading, night, number)) {
-        Log.line("{sku} is wrong in the whole catalog of night {night}")
-        return 1
+        fail CheckFailed { reason: "{sku} is wrong in the whole catalog of night {night}" }
       }
     }
   }
+}
 
-  periods = history.keys().sum(sku => history.periods(sku).size)
-  Console.print("{nights} nights of {products} products made {periods} periods in {adding}")
+fn nightly_job(saved: [u8], tonight: Snapshot<Text, Product, Int>) -> List<u8> {
+  var history =
+    Catalog.load(saved, sku_of, is_same, Map.of_pairs([("3", is_in_department(_, "3/"))]))
+  history.add(tonight)
+  history.save()
+}
 
+fn check_carrying_on(year: Year, products: Int) {
   tonight = snapshot_on(nights - 1, products)
-  job_start = Clock.monotonic()
-  saved = nightly_job(yesterday, tonight)
-  job_time = Clock.monotonic() - job_start
-  Console.print("The save has {saved.size} bytes, and the listings {listings_size}")
+  start = Clock.monotonic()
+  saved = nightly_job(year.yesterday, tonight)
+  job_time = Clock.monotonic() - start
+  Console.print("The save has {saved.size} bytes, and the listings {year.listings_size}")
   Console.print("Loading, adding a night and saving took {job_time}")
-  if saved != history.save() {
-    Log.line("carrying on from a save gave a different history")
-    return 1
+  if saved != year.history.save() {
+    fail CheckFailed { reason: "carrying on from a save gave a different history" }
   }
 
-  if saved.size * 10 >= listings_size or job_time * 2 >= adding {
-    Log.line("a save should take under a tenth of the space, and a night under half of the time")
-    return 1
+  if saved.size * 10 >= year.listings_size or job_time * 2 >= year.adding {
+    fail CheckFailed {
+      reason: "a save should take under a tenth of the space, and a night under half of the time",
+    }
+  }
+}
+
+// This makes about half of the price changes vanish, so their periods have to be joined.
+fn rounded(product: Product) -> Product { Product { ..product, cents: product.cents.round_up(2) } }
+
+// Makes the history that there would have been if the listings had been rounded.
+fn rounded_year(products: Int) -> Catalog {
+  var history = Catalog.new(sku_of, is_same)
+  for night in 0..nights {
+    snapshot = snapshot_on(night, products)
+    history.add(Snapshot { ..snapshot, items: snapshot.items.map(rounded) })
   }
 
-  correction_start = Clock.monotonic()
+  history
+}
+
+fn check_correcting(take history: Catalog, products: Int) {
+  start = Clock.monotonic()
   history.correct((product, _) => rounded(product))
-  Console.print("Correcting every price took {Clock.monotonic() - correction_start}")
+  Console.print("Correcting every price took {Clock.monotonic() - start}")
   if history.save() != rounded_year(products).save() {
-    Log.line("correcting the history differs from correcting the listings")
-    return 1
+    fail CheckFailed { reason: "correcting the history differs from correcting the listings" }
+  }
+}
+
+fn main() -> u8 {
+  requested: Int? = if Env.args().first() is some(arg) { arg.to_int() } else { 20_000 }
+  products = requested else {
+    Log.line("usage: year [PRODUCTS]")
+    return 2
   }
 
+  year = build_year(products)
+  check_each_product(year.history, products)
+  check_whole_nights(year.history, products)
+  check_carrying_on(year, products)
+  check_correcting(take year.history, products)
   0
 }
