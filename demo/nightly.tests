@@ -31,6 +31,8 @@ fn saw_at(dollars: Int, date: Date) -> Text {
 
 fn download(listing: Str) { write_file("tonight.json", listing) }
 
+fn set_clock(to: Moment) { move_clock(to - Clock.now()) }
+
 fn saved_catalog() -> Catalog {
   saved = read_file_bytes("catalog.history") else return Catalog.new(sku_of, has_same_price)
   Catalog.load(saved, sku_of, has_same_price, Map.of_pairs([("garden", is_garden)]))
@@ -177,6 +179,45 @@ test "a listing that's refused is kept and named, and doesn't hold up the next" 
   })
 }
 
+test "a mended listing is added, unless a later night has been" with scenarios {
+  scenarios.run(main, autostart: false, () => {
+    set_clock(march(6).start_of_day())
+    download(saw_at(1, march(1)))
+    expect run_command("").exit_code == 0
+
+    in_time = saw_at(2, march(2))
+    download(in_time[..30])
+    expect run_command("").exit_code == 1 and other_files().keys() == ["waiting-1.json"]
+    write_file("waiting-1.json", in_time)
+    download(saw_at(3, march(3)))
+    expect run_command("").exit_code == 0 and other_files().is_empty()
+
+    too_late = saw_at(4, march(4))
+    download(too_late[..30])
+    expect run_command("").exit_code == 1
+    download(saw_at(5, march(5)))
+    expect run_command("").exit_code == 1
+    write_file("waiting-1.json", too_late)
+    last = run_command("")
+    expect last.exit_code == 1 and last.stderr.contains("older than the one at 2026-03-05")
+    expect other_files() == Map.of_pairs([("waiting-1.json", too_late)])
+    expect saved_catalog().periods("tools/saw").map(period => period.item?.dollars) == [1, 2, 3, 5]
+  })
+}
+
+test "the same listing may arrive twice" with scenarios {
+  scenarios.run(main, autostart: false, () => {
+    for _ in 0..2 {
+      download(saw_night)
+      expect run_command("").exit_code == 0 and other_files().is_empty()
+      expect saved_catalog()
+          .periods("tools/saw")
+          .map(period => (period.item?.dollars, period.first_seen, period.last_seen))
+        == [(20, march(1), march(1))]
+    }
+  })
+}
+
 test "tonight.json may be a link, and only the link is thrown away" with scenarios {
   scenarios.run(main, autostart: false, () => {
     write_file("downloaded.json", saw_night)
@@ -187,8 +228,6 @@ test "tonight.json may be a link, and only the link is thrown away" with scenari
       and not io.exists("waiting-1.json")
   })
 }
-
-fn set_clock(to: Moment) { move_clock(to - Clock.now()) }
 
 test "a listing that's dated after tomorrow is refused, and doesn't stop the real ones"
     with scenarios {
@@ -209,6 +248,22 @@ test "a listing that's dated after tomorrow is refused, and doesn't stop the rea
 
     download(saw_at(24, march(6)))
     expect run_command("").exit_code == 0 and saved_catalog().latest == march(6)
+  })
+}
+
+test "a listing that's left waiting for its date is added, and shuts out the nights before it"
+    with scenarios {
+  scenarios.run(main, autostart: false, () => {
+    set_clock(march(5).start_of_day())
+    download(saw_at(24, march(7)))
+    expect run_command("").exit_code == 1 and other_files().keys() == ["waiting-1.json"]
+
+    set_clock(march(6).start_of_day())
+    download(saw_at(20, march(6)))
+    next = run_command("")
+    expect next.exit_code == 1 and next.stderr.contains("older than the one at 2026-03-07")
+    expect saved_catalog().latest == march(7)
+    expect other_files() == Map.of_pairs([("waiting-2.json", saw_at(20, march(6)))])
   })
 }
 

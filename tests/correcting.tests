@@ -1,7 +1,8 @@
 // Examples of correcting a history, as a user would write them.
 import histories { Boundary, History, Snapshot }
 import ./helpers {
-  Catalog, Product, catalog_of, full, hose, is_within_one, load, period, saw, sku_of, spot_check,
+  Catalog, Product, catalog_of, full, hose, is_equal, is_within_one, load, period, saw, sku_of,
+  spot_check,
 }
 
 fn in_cents(product: Product, _first_seen: Int) -> Product {
@@ -97,6 +98,18 @@ test "a note that was emptied isn't in the next save" {
   expect loaded.at("tools/saw", 1) == :present(saw(20)) and loaded.at("tools/saw", 2) == :absent
 }
 
+test "a correction can make a save load with a looser sameness test" {
+  var catalog = Catalog.new(sku_of, is_equal)
+  for (night, price, note) in [(1, 20, "a"), (2, 20, "b"), (3, 24, "b")] {
+    catalog.add(full(night, [Product { ..saw(price), note }]))
+  }
+
+  expect load(catalog.save()) fails :unchanged("tools/saw", 2)
+
+  catalog.correct((product, _) => Product { ..product, note: "" })
+  expect load(catalog.save()).periods("tools/saw") == [period(saw(20), 1, 2), period(saw(24), 3, 3)]
+}
+
 test "a correction that returns each item as it was leaves the same bytes" {
   var catalog = mixed_units(20, 2400, 30)
   if each(false, true) { catalog.correct(night_two_in_dollars) }
@@ -131,6 +144,21 @@ test "joining doesn't let small changes add up" {
   var catalog = histories.condense(nights, sku_of, is_within_one)
   catalog.correct((product, _) => saw(product.price / 10))
   expect catalog.periods("tools/saw") == [period(saw(0), 0, 1), period(saw(2), 2, 3)]
+}
+
+fn is_within_two(kept: Product, new: Product) -> Bool { (kept.price - new.price).abs() <= 2 }
+
+test "with a tolerance, joining can drop a period that the correction didn't alter" {
+  var catalog = Catalog.new(sku_of, is_within_two)
+  for at, price in [500, 5000, 502, 504] { catalog.add(full(at + 1, [saw(price)])) }
+  expect catalog.periods("tools/saw")
+    == [period(saw(500), 1, 1), period(saw(5000), 2, 2), period(saw(502), 3, 4)]
+
+  catalog.correct((product, _) => if product.price == 5000 { saw(500) } else { product })
+  expect catalog.periods("tools/saw") == [period(saw(500), 1, 4)]
+
+  catalog.add(full(5, [saw(504)]))
+  expect catalog.periods("tools/saw") == [period(saw(500), 1, 4), period(saw(504), 5, 5)]
 }
 
 test "an item can't move, even if joining would drop it" {

@@ -22,6 +22,15 @@ test "a history isn't saved if only a skipped field parts two periods, but can s
   expect catalog.latest == 3
 }
 
+test "such a history is saved once a correction has cleared the skipped field" {
+  var catalog = catalog_of(one_a_night([saw(20, views: 1), saw(20, views: 2)]), is_equal)
+  expect catalog.save() fails :lossy(:unchanged(2))
+
+  catalog.correct((product, _) => Product { ..product, views: 0 })
+  expect Catalog.load(catalog.save(), sku_of, is_equal).periods("tools/saw")
+    == [period(saw(20), 1, 2)]
+}
+
 test "a skipped field is just left out if the save loads without it" {
   changed = catalog_of(one_a_night([saw(20, views: 1), saw(24, views: 2)]), is_equal).save()
   expect Catalog.load(changed, sku_of, is_equal).periods("tools/saw")

@@ -42,6 +42,17 @@ test "a named scope needs its test, and still says when a new product was absent
   expect catalog.periods("tools/saw") == [period(saw(20), 2, 2)]
 }
 
+test "a scope's name may be empty, and is compared exactly" {
+  catalog = catalog_of([named(1, "garden", [], name: ""), named(2, "tools", [], name: "Tools")])
+  saved = catalog.save()
+  expect load(saved, [("Tools", "tools")]) fails :missing_scope("")
+  expect load(saved, [("", "garden"), ("tools", "tools")]) fails :missing_scope("Tools")
+
+  loaded = load(saved, [("", "garden"), ("Tools", "tools")])
+  expect loaded.periods("garden/hose") == [period(none, 1, 1)]
+  expect loaded.periods("tools/saw") == [period(none, 2, 2)]
+}
+
 test "a history with an unnamed scope isn't saved, but can still be added to" {
   var catalog = catalog_of([
     full(1, [saw(20)]),
@@ -102,6 +113,14 @@ test "after loading, a name has the test that was supplied" {
 
   catalog.add(named(4, "tools", [], name: "dept"))
   expect catalog.save() fails :ambiguous_scope("dept", 4)
+}
+
+test "a name's test that changes between runs isn't detected" {
+  nights = [named(1, "garden", [], name: "dept"), named(2, "garden", [], name: "dept")]
+  saved = catalog_of(nights).save()
+  loaded = load(saved, [("dept", "tools")])
+  expect loaded.periods("tools/saw") == [period(none, 1, 2)] and loaded.periods("garden/hose") == []
+  expect loaded.save() == saved
 }
 
 type Department = garden | tools | toys
