@@ -131,96 +131,155 @@ fn History.plan(self, snapshot: Snapshot<K, Item, Time>) -> Map<K, Step<Item>>
     }
   }
 
+  items = snapshot.items
   var steps = Map<K, Step<Item>>()
-  for at, item in snapshot.items {
-    invariant every done in snapshot.items[..at] {
-      steps.get(@key_of(done)) is some(step) and (step is :begin(_) or @continues(done))
+  for at, item in items {
+    invariant every done, listed in items[..at] {
+      steps.get(@key_of(listed)) is some(step)
+        and (step is :begin(_) or @continues(listed) or is_repeat(items, done, @key_of))
     }
 
-    invariant every key, _ in steps { lists(snapshot.items[..at], key, @key_of) }
-    invariant every done in snapshot.items[..at] {
-      not @contradicts(@key_of(done), done, snapshot.time)
-    }
-
+    invariant every key, _ in steps { lists(items[..at], key, @key_of) }
+    invariant every done in items[..at] { not @contradicts(@key_of(done), done, snapshot.time) }
     invariant every key, step in steps {
-      if step is :begin(state) { @changes_to(snapshot.items, key, state) }
+      if step is :begin(state) { @changes_to(items, key, state) }
     }
 
     invariant steps.size <= at
-    invariant steps.size < at or has_distinct_keys(snapshot.items[..at], @key_of)
+    invariant steps.size < at or has_distinct_keys(items[..at], @key_of)
 
     key = @key_of(item)
     step = @step_for(key, item, snapshot.time)
-    if steps.get(key) is not some(:begin(_)) { steps[key] = step }
+    if not steps.has(key) { steps[key] = step }
   }
 
-  has_repeats = steps.size < snapshot.items.size
-  if has_repeats and @find_bad_repeat(snapshot.items) is some(at) {
-    fail :conflict(@key_of(snapshot.items[at]), snapshot.time)
+  has_repeats = steps.size < items.size
+  if has_repeats { @settle_repeats(items, snapshot.time, edit steps) }
+
+  prove every at in 0..items.size { not @is_bad_repeat(items, at) }
+  prove every item in items {
+    steps.get(@key_of(item)) is some(step) and (step is :begin(_) or @continues(item))
   }
 
-  prove every at in 0..snapshot.items.size { not @is_bad_repeat(snapshot.items, at) }
-  prove every item in snapshot.items {
+  prove every item in items {
     steps.get(@key_of(item)) is some(step)
       and periods.stands_for(periods.state_after(@known(@key_of(item)), step), item, @is_same)
   }
 
-  missing = match snapshot.scope {
-    :keys(keys) => keys.filter_map(key => if steps.has(key) { none } else { some(key) })
-    else => @timelines.filter_map((key, _) => {
-      if snapshot.scope.covers(key) and not steps.has(key) { some(key) } else { none }
-    })
-  }
-
+  missing = @missing_keys(snapshot.scope, steps)
   prove every key in missing {
-    snapshot.scope.includes(key) and not lists(snapshot.items, key, @key_of)
+    snapshot.scope.includes(key) and not lists(items, key, @key_of)
   }
 
-  prove every key: K {
-    if snapshot.scope.includes(key) and (snapshot.scope is :keys(_) or @timelines.has(key)) {
-      steps.has(key) or missing.has(key)
-    }
-  }
-
-  for key in missing { steps[key] = @step_for(key, none, snapshot.time) }
+  for key in missing { steps.put(key, @step_for(key, none, snapshot.time)) }
   prove every key in missing { not @contradicts(key, none, snapshot.time) }
   steps
 }
 
-// Finds an item that isn't the same as its key's first change, which is the one that would be kept.
-fn History.find_bad_repeat(self, items: [Item]) -> Int? {
-  claim if result is some(at) {
-    @is_bad_repeat(items, at)
-  } else {
+// Refuses a listing that isn't the same as its key's first change. Each key comes with the step of
+// its first listing, which is replaced if the first change is a later one.
+fn History.settle_repeats(self, items: [Item], time: Time, edit steps: Map<K, Step<Item>>)
+    fails Refusal<K, Time> {
+  claim if succeeds {
     every at in 0..items.size { not @is_bad_repeat(items, at) }
   }
 
-  var changes = Map<K, Int>()
+  claim if fails {
+    fails :conflict(key, given)
+      and given == time
+      and any at, item in items { @key_of(item) == key and @is_bad_repeat(items, at) }
+  }
+
+  claim every key: K {
+    identical(steps.get(key), (old steps).get(key))
+      or (steps.get(key) is some(:begin(some(kept))) and @changes_to(items, key, kept))
+  }
+
+  claim if succeeds {
+    every at, item in items {
+      if @is_first_change(items, at, @last_state(@key_of(item))) and is_repeat(items, at, @key_of) {
+        steps.get(@key_of(item)) is some(:begin(_))
+      }
+    }
+  }
+
+  firsts = @first_changes([items])
   for at, item in items {
-    invariant every key, first in changes {
-      @is_first_change(items, first) and @key_of(items[first]) == key
+    invariant every key: K {
+      identical(steps.get(key), (old steps).get(key))
+        or (steps.get(key) is some(:begin(some(kept))) and @changes_to(items, key, kept))
     }
 
-    invariant every done in items[..at] { @continues(done) or changes.has(@key_of(done)) }
+    invariant every done, listed in items[..at] {
+      if firsts.get(@key_of(listed)) is some((_, first)) and done < first {
+        steps.get(@key_of(listed)) is some(:begin(_))
+      }
+    }
 
-    if @is_change(item) and not changes.has(@key_of(item)) { changes[@key_of(item)] = at }
+    (_, first) = firsts.get(@key_of(item)) else continue
+    if at != first and not @is_same(items[first], item) { fail :conflict(@key_of(item), time) }
+    if at < first { steps.put(@key_of(item), :begin(items[first])) }
   }
-
-  for at, item in items {
-    first = changes.get(@key_of(item)) else continue
-    if first != at and not @is_same(items[first], item) { return at }
-  }
-
-  none
 }
 
-fn History.is_change(self, item: Item) -> Bool {
-  claim result == not @continues(item)
+// Finds each key's first change in some lists of items. That's the first of its listings that
+// doesn't continue its last period, and is the item that a new period keeps. It returns which list
+// the item is in, and its position there.
+fn History.first_changes(self, lists_of_items: [[Item]]) -> Map<K, (Int, Int)> {
+  claim every key, (which, at) in result {
+    lists_of_items.get(which) is some(items)
+      and @is_first_change(items, at, @last_state(key))
+      and @key_of(items[at]) == key
+  }
+
+  claim every items in lists_of_items {
+    every item in items { @continues(item) or result.has(@key_of(item)) }
+  }
+
+  var firsts = Map<K, (Int, Int)>()
+  for which, items in lists_of_items {
+    invariant every key, (found, first) in firsts {
+      lists_of_items.get(found) is some(listed)
+        and @is_first_change(listed, first, @last_state(key))
+        and @key_of(listed[first]) == key
+    }
+
+    invariant every done in lists_of_items[..which] {
+      every item in done { @continues(item) or firsts.has(@key_of(item)) }
+    }
+
+    for at, item in items {
+      key = @key_of(item)
+      if @is_change(key, item) and not firsts.has(key) { firsts[key] = (which, at) }
+    }
+  }
+
+  firsts
+}
+
+fn History.is_change(self, key: K, item: Item) -> Bool {
+  claim result == not periods.is_same_state(@last_state(key), item, @is_same)
 
   @with_periods(
-    @key_of(item),
+    key,
     known => not (known.last() is some(last) and periods.agrees(last.item, item, @is_same)),
   )
+}
+
+// Returns the keys in a scope that have no step, since they weren't listed. Unless the scope is a
+// set, that's only those with a timeline. The rest get their absence from `coverage`.
+fn History.missing_keys(self, scope: Scope<K>, steps: Map<K, Step<Item>>) -> List<K> {
+  claim every key: K {
+    result.has(key)
+      == (scope.includes(key) and not steps.has(key) and (scope is :keys(_) or @timelines.has(key)))
+  }
+
+  match scope {
+    :keys(keys) => keys.filter_map(key => if steps.has(key) { none } else { some(key) })
+    else => @timelines.filter_map((key, _) => {
+      if scope.covers(key) and not steps.has(key) { some(key) } else { none }
+    })
+  }
 }
 
 fn History.step_for(self, key: K, seen: read Item?, time: Time) -> Step<Item>

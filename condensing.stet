@@ -111,17 +111,7 @@ fn History.add_tied(edit self, snapshots: [Snapshot<K, Item, Time>], tied: [Int]
       @known(@key_of(kept)).last()?.item is some(item) and identical(item, kept)
     }
 
-    // Without this step, the next one needs a long search.
-    prove every key: K {
-      every at, period in @known(key) {
-        if at >= (old self).known(key).size {
-          any other in tied {
-            @first_differs(snapshots[other].items, key, @known(key).get(at - 1)?.item, period.item)
-          }
-        }
-      }
-    }
-
+    proof @keeps_resting_on(snapshots, old self)
     prove if (old self).rests_on(snapshots) { @rests_on(snapshots) }
   }
 
@@ -165,17 +155,7 @@ fn History.add_tied(edit self, snapshots: [Snapshot<K, Item, Time>], tied: [Int]
 
     spec before = self
     @add(snapshots[at])
-
-    // Without this step, `rests_on` needs a long search.
-    prove every key: K {
-      every place, period in @known(key) {
-        if place >= before.known(key).size {
-          @first_differs(snapshots[at].items, key, @known(key).get(place - 1)?.item, period.item)
-        } else {
-          identical(@known(key).get(place - 1)?.item, before.known(key).get(place - 1)?.item)
-        }
-      }
-    }
+    proof @keeps_resting_on(snapshots, before)
   }
 }
 
@@ -201,22 +181,9 @@ fn History.changes_in(self, snapshots: [Snapshot<K, Item, Time>], tied: [Int]) -
     }
   }
 
-  var changes = Map<K, Item>()
-  for done, at in tied {
-    invariant every key, change in changes {
-      @key_of(change) == key
-        and not @continues(change)
-        and any other in tied { @changes_to(snapshots[other].items, key, change) }
-    }
-
-    invariant every other in tied[..done] {
-      every item in snapshots[other].items { @continues(item) or changes.has(@key_of(item)) }
-    }
-
-    for item in snapshots[at].items {
-      if @is_change(item) and not changes.has(@key_of(item)) { changes[@key_of(item)] = item }
-    }
-  }
-
-  changes.values().filter(item => @is_same(item, item))
+  lists_of_items = tied.map(at => snapshots[at].items[..])
+  @first_changes(lists_of_items).filter_map((_, (which, at)) => {
+    item = lists_of_items[which][at]
+    if @is_same(item, item) { some(item) } else { none }
+  })
 }

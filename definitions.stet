@@ -31,6 +31,15 @@ pub spec fn has_distinct_keys<K: Key + Owned, Item: Owned>(
   }
 }
 
+// Whether an earlier item has the same key as the one at a position.
+spec fn is_repeat<K: Key + Owned, Item: Owned>(
+  items: [Item],
+  at: Int,
+  key_of: fn(Item) -> K,
+) -> Bool {
+  items.get(at) is some(item) and any earlier in 0..at { key_of(items[earlier]) == key_of(item) }
+}
+
 // Whether a snapshot saw a key in some state. Absence is only seen inside its scope.
 pub spec fn History.was_seen(
   self,
@@ -93,6 +102,14 @@ spec fn absence_in<K: Key + Owned, Item: Owned, Time: Owned + Copy>(
   [Period { item: none, first_seen: coverage[first].time, last_seen: coverage[last].time }]
 }
 
+// The item of a key's last period, or none if that's an absence or there isn't one.
+spec fn History.last_state(self, key: K) -> Item? { @known(key).last()?.item }
+
+// Whether an item is the same as the one that's kept for its key's last period.
+spec fn History.continues(self, item: Item) -> Bool {
+  @last_state(@key_of(item)) is some(kept) and @is_same(kept, item)
+}
+
 // Whether a key was ever present. `add` and `condense` claim that some snapshot then listed it.
 pub spec fn History.has_listed(self, key: K) -> Bool {
   any period in @known(key) { period.item is not none }
@@ -110,28 +127,18 @@ pub spec fn History.is_before(self, time: Time) -> Bool {
 
 // A key's first change.
 
-// Whether an item is the same as the one that's kept for its key's last period.
-spec fn History.continues(self, item: Item) -> Bool {
-  @known(@key_of(item)).last()?.item is some(kept) and @is_same(kept, item)
-}
-
-// Whether an item is the first with its key that doesn't continue the last period.
-spec fn History.is_first_change(self, items: [Item], at: Int) -> Bool {
+// Whether the item at a position is the first with its key to differ from the state before. The
+// others in this group are built on this one.
+spec fn History.is_first_change(self, items: [Item], at: Int, before: Item?) -> Bool {
   item = items.get(at) else return false
-  not @continues(item) and every earlier in 0..at {
-    @key_of(items[earlier]) != @key_of(item) or @continues(items[earlier])
+  not periods.is_same_state(before, item, @is_same) and every earlier in 0..at {
+    @key_of(items[earlier]) != @key_of(item)
+      or periods.is_same_state(before, items[earlier], @is_same)
   }
 }
 
-// Whether a state is a key's first change among some items, or none if they don't list the key.
-pub spec fn History.changes_to(self, items: [Item], key: K, state: Item?) -> Bool {
-  kept = state else return not lists(items, key, @key_of)
-  @key_of(kept) == key
-    and any at, item in items { @is_first_change(items, at) and identical(item, kept) }
-}
-
-// Whether a state is the very item that's the first under a key to differ from the state before, or
-// none if the key isn't listed.
+// Whether a state is the very item that's a key's first change from the state before, or none if
+// the key isn't listed.
 pub spec fn History.first_differs(
   self,
   items: [Item],
@@ -140,13 +147,14 @@ pub spec fn History.first_differs(
   state: Item?,
 ) -> Bool {
   kept = state else return not lists(items, key, @key_of)
-  @key_of(kept) == key
-    and not periods.is_same_state(before, state, @is_same)
-    and any at, item in items {
-      identical(item, kept) and every earlier in 0..at {
-        @key_of(items[earlier]) != key or periods.is_same_state(before, items[earlier], @is_same)
-      }
-    }
+  @key_of(kept) == key and any at, item in items {
+    @is_first_change(items, at, before) and identical(item, kept)
+  }
+}
+
+// The same, for a snapshot that's about to be added, so that the state before is the key's last.
+pub spec fn History.changes_to(self, items: [Item], key: K, state: Item?) -> Bool {
+  @first_differs(items, key, @last_state(key), state)
 }
 
 // When a snapshot is refused.
@@ -175,7 +183,7 @@ spec fn History.is_bad_repeat(self, items: [Item], at: Int) -> Bool {
   item = items.get(at) else return false
   any first, kept in items {
     first != at
-      and @is_first_change(items, first)
+      and @is_first_change(items, first, @last_state(@key_of(kept)))
       and @key_of(kept) == @key_of(item)
       and not @is_same(kept, item)
   }
@@ -198,19 +206,38 @@ pub spec fn History.reproduces(self, snapshot: Snapshot<K, Item, Time>) -> Bool 
     }
 }
 
-// Whether every period begins and ends at one of these snapshots, which saw its state. Its item is
-// the first change from the period before, among that first snapshot's listings of the key.
+// Whether every period begins and ends at one of these snapshots, which saw its state.
 pub spec fn History.rests_on(self, snapshots: [Snapshot<K, Item, Time>]) -> Bool {
   every key: K {
     every at, period in @known(key) {
-      (any first in snapshots {
-        first.time == period.first_seen
-          and @was_seen(first, key, period.item)
-          and @first_differs(first.items, key, @known(key).get(at - 1)?.item, period.item)
-      })
-        and any last in snapshots {
-          last.time == period.last_seen and @was_seen(last, key, period.item)
-        }
+      @begins_at_one_of(snapshots, key, @known(key).get(at - 1)?.item, period)
+        and @ends_at_one_of(snapshots, key, period)
     }
+  }
+}
+
+// The period's item also has to be that snapshot's first change from the state before.
+spec fn History.begins_at_one_of(
+  self,
+  snapshots: [Snapshot<K, Item, Time>],
+  key: K,
+  before: Item?,
+  period: Period<Item, Time>,
+) -> Bool {
+  any first in snapshots {
+    first.time == period.first_seen
+      and @was_seen(first, key, period.item)
+      and @first_differs(first.items, key, before, period.item)
+  }
+}
+
+spec fn History.ends_at_one_of(
+  self,
+  snapshots: [Snapshot<K, Item, Time>],
+  key: K,
+  period: Period<Item, Time>,
+) -> Bool {
+  any last in snapshots {
+    last.time == period.last_seen and @was_seen(last, key, period.item)
   }
 }

@@ -7,7 +7,7 @@
 pub module
 
 part adding, condensing, reading, correcting, saving, savable
-part definitions, proofs/instance, proofs/rules
+part definitions, proofs/instance, proofs/lemmas, proofs/rules
 
 import bytes { Anywhere, Bytes }
 import ./boundaries
