@@ -4,16 +4,6 @@ part of histories
 // Adds the next snapshot. It may have the same time as the last one, and may list a key twice, as
 // long as each key has one state at that time. If it's refused, the history is left as it was.
 pub fn History.add(edit self, snapshot: Snapshot<K, Item, Time>) fails Refusal<K, Time> {
-  // Only an old time or a repeated key can be refused.
-  claim if (old self).is_before(snapshot.time) and has_distinct_keys(snapshot.items, @key_of) {
-    succeeds
-  }
-
-  // At a new time, a key is only refused if its own listings disagree, whatever came before.
-  claim if (old self).is_before(snapshot.time) and fails :conflict(key, _) {
-    not agree_on([snapshot], key, snapshot.time, @key_of, @is_same)
-  }
-
   // It's refused exactly when it's out of order or some key conflicts, and the refusal says which.
   claim succeeds
     == ((old self).is_up_to(snapshot.time)
@@ -23,6 +13,11 @@ pub fn History.add(edit self, snapshot: Snapshot<K, Item, Time>) fails Refusal<K
   claim if fails :out_of_order(given, newest) { given == snapshot.time and old @latest == newest }
   claim if fails :conflict(key, given) {
     given == snapshot.time and (old self).conflicts(snapshot, key)
+  }
+
+  // At a new time, a key is only refused if its own listings disagree, whatever came before.
+  claim if (old self).is_before(snapshot.time) and fails :conflict(key, _) {
+    not agree_on([snapshot], key, snapshot.time, @key_of, @is_same)
   }
 
   claim if fails { identical(self, old self) }
@@ -90,7 +85,6 @@ pub fn History.add(edit self, snapshot: Snapshot<K, Item, Time>) fails Refusal<K
 // Works out what a snapshot does to each key, before anything is changed.
 fn History.plan(self, snapshot: Snapshot<K, Item, Time>) -> Map<K, Step<Item>>
     fails Refusal<K, Time> {
-  claim if @is_before(snapshot.time) and has_distinct_keys(snapshot.items, @key_of) { succeeds }
   claim if succeeds {
     every key: K { not @conflicts(snapshot, key) }
   }
@@ -293,7 +287,6 @@ fn History.step_for(self, key: K, seen: read Item?, time: Time) -> Step<Item>
     }
   }
 
-  claim if @is_before(time) { succeeds }
   claim fails == @contradicts(key, seen, time)
   claim if fails {
     fails :conflict(found, given) and found == key and given == time

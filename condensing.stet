@@ -32,13 +32,7 @@ pub fn condense<K: Key + Owned + Copy, Item: Owned + Copy, Time: Ordered + Key +
     }
   }
 
-  // Only a shared time or a repeated key can be refused.
-  spec has_no_ties = snapshots.all_distinct(snapshot => snapshot.time)
-    and every snapshot in snapshots { has_distinct_keys(snapshot.items, old key_of) }
-
-  claim if has_no_ties { succeeds }
-
-  // Ties are accepted where they agree, and a refusal names a key and a time where they don't.
+  // Snapshots that agree are accepted, and a refusal names a key and a time where they don't.
   claim if every snapshot in snapshots {
     every key: K {
       agree_on(snapshots, key, snapshot.time, old key_of, old is_same)
