@@ -94,7 +94,8 @@ pub fn are_in_order<Item: Owned, Time: Ordered + Owned>(periods: [Period<Item, T
   true
 }
 
-pub fn have_same_times<Item: Owned, Time: Ordered + Owned>(
+// Whether two lists of periods have the same starts and the same ends, whatever their items.
+pub fn begin_and_end_alike<Item: Owned, Time: Ordered + Owned>(
   periods: [Period<Item, Time>],
   others: [Period<Item, Time>],
 ) -> Bool {

@@ -97,41 +97,65 @@ pub fn History.save<K: Savable, Item: Savable, Time: Savable>(self) -> List<u8>
 
   contents = @contents()
   tests = @scope_tests()
-  saved = contents.into_save() else fail :too_deep
-  loaded = History<K, Item, Time>.load(saved, @key_of, @is_same, tests) catch refusal {
-    match refusal {
-      :wrong_key(_) => fail :lossy(:wrong_key)
-      :unchanged(_, time) => fail :lossy(:unchanged(time))
-      :damaged(:inconsistent) => fail :lossy(:altered_key_or_time)
-      else => if @has_unreadable_json() { fail :too_deep } else { fail :lossy(:unreadable) }
+  @checked_save(contents, tests) catch problem {
+    match problem {
+      TooDeep(_) => fail :too_deep
+      Loss(loss) => fail :lossy(loss)
     }
+  }
+}
+
+// Writes the contents, and only returns the bytes once they've loaded with the same keys and times.
+// A recursive value that's too deep fails as it's written. JSON that's too deep is written anyway,
+// so it has to be looked for when the bytes can't be read.
+fn History.checked_save<K: Savable, Item: Savable, Time: Savable>(
+  self,
+  take contents: Contents<K, Item, Time>,
+  tests: Map<Text, fn(K) -> Bool>,
+) -> List<u8> fails TooDeep | Loss<Time> {
+  saved = envelope.wrap(format_version, contents.into_encoded())
+  loaded = History<K, Item, Time>.load(saved, @key_of, @is_same, tests) catch refusal {
+    if refusal is :damaged(:unreadable) { @check_json_depth() }
+    fail refusal.loss()
   }
 
   // Such a save would load, and show absences where no snapshot saw them.
-  if not @has_same_keys_and_times(loaded) { fail :lossy(:altered_key_or_time) }
+  if not @has_same_keys_and_times(loaded) { fail Loss<Time>.altered_key_or_time }
   saved
 }
 
-fn History.has_same_keys_and_times(self, other: History<K, Item, Time>) -> Bool {
-  @latest == other.latest
-    and @coverage.map(past => past.time) == other.coverage.map(past => past.time)
+// Returns what was lost in saving, given that the new save doesn't load with its own functions.
+fn LoadRefusal.loss<K: Owned, Time: Owned + Copy>(self) -> Loss<Time> {
+  match self {
+    :damaged(:unreadable) => :unreadable
+    :wrong_key(_) => :wrong_key
+    :unchanged(_, time) => :unchanged(time)
+
+    // A history's own times are always in order, so some must have been read back as others.
+    :damaged(:inconsistent) => :altered_key_or_time
+
+    // These can't happen, since the envelope has just been made and each name has its test. But a
+    // panic here would keep a program that saves from proving `must not panic`.
+    :damaged(:no_signature | :wrong_size | :wrong_checksum)
+      | :later_version(_)
+      | :missing_scope(_) => :unreadable
+  }
+}
+
+// Whether a loaded copy has each of the keys, with periods that begin and end when its own do, and
+// the same times for the past snapshots and the newest. Items aren't compared, since a part of one
+// may be left out.
+fn History.has_same_keys_and_times(self, loaded: History<K, Item, Time>) -> Bool {
+  @latest == loaded.latest
+    and @coverage.map(past => past.time) == loaded.coverage.map(past => past.time)
     and @timelines.all((key, timeline) => {
-      other.timelines.get(key) is some(twin) and periods.have_same_times(timeline, twin)
+      loaded.timelines.get(key) is some(twin) and periods.begin_and_end_alike(timeline, twin)
     })
 }
 
-// Returns none if they're too deep to write. It takes them, so that they're freed before a load.
-fn Contents.into_save<K: Savable + Key + Owned, Item: Savable + Owned, Time: Savable + Owned>(
-  take self,
-) -> List<u8>? {
-  var encoded = List<u8>()
-  Item.encode(self, edit encoded) catch _ { return none }
-  envelope.wrap(format_version, encoded)
-}
-
-// Whether some item can't be read back, and holds JSON that's too deep. Each is tried alone, since
+// Fails if some item can't be read back, and holds JSON that's too deep. Each is tried alone, since
 // a `json.RawJson` in another item may be just as deep and do no harm.
-fn History.has_unreadable_json<K: Savable, Item: Savable, Time: Savable>(self) -> Bool {
+fn History.check_json_depth<K: Savable, Item: Savable, Time: Savable>(self) fails TooDeep {
   for key, timeline in @timelines {
     for period in timeline {
       alone = Contents<K, Item, Time> {
@@ -140,15 +164,12 @@ fn History.has_unreadable_json<K: Savable, Item: Savable, Time: Savable>(self) -
         latest: none,
       }
 
-      var encoded = List<u8>()
-      Item.encode(alone, edit encoded) catch _ { return true }
-      if Item.decode<Contents<K, Item, Time>>(encoded) is none and deep_json.is_in(encoded) {
-        return true
+      encoded = alone.into_encoded()
+      if Contents<K, Item, Time>.decode(encoded) is none and deep_json.is_in(encoded) {
+        fail TooDeep {}
       }
     }
   }
-
-  false
 }
 
 // Returns the test for each name that the history has used.
@@ -238,7 +259,7 @@ pub fn History.load<K: Savable, Item: Savable, Time: Savable>(
   if opened.version > format_version { fail :later_version(opened.version) }
   if opened.version < format_version { fail :damaged(:unreadable) }
 
-  contents = Item.decode<Contents<K, Item, Time>>(opened.contents) else fail :damaged(:unreadable)
+  contents = Contents<K, Item, Time>.decode(opened.contents) else fail :damaged(:unreadable)
 
   History<K, Item, Time>.restore(contents, key_of, is_same, scopes)
 }
