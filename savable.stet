@@ -20,9 +20,8 @@ every other Bytes<Anywhere> is Savable {
 // These are the only calls of the trait's members. They go through `Item` just because it's some
 // Savable type, and what they write and read is the whole of the contents.
 
-// It takes the contents, so that `save` has freed them before it loads the bytes.
-fn Contents.into_encoded<K: Savable + Key + Owned, Item: Savable + Owned, Time: Savable + Owned>(
-  take self,
+fn Contents.encode<K: Savable + Key + Owned, Item: Savable + Owned, Time: Savable + Owned>(
+  self,
 ) -> List<u8> fails TooDeep {
   var encoded = List<u8>()
   Item.encode(self, edit encoded)

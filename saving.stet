@@ -113,7 +113,7 @@ fn History.checked_save<K: Savable, Item: Savable, Time: Savable>(
   take contents: Contents<K, Item, Time>,
   tests: Map<Text, fn(K) -> Bool>,
 ) -> List<u8> fails TooDeep | Loss<Time> {
-  saved = envelope.wrap(format_version, contents.into_encoded())
+  saved = contents.into_save()
   loaded = History<K, Item, Time>.load(saved, @key_of, @is_same, tests) catch refusal {
     if refusal is :damaged(:unreadable) { @check_json_depth() }
     fail refusal.loss()
@@ -122,6 +122,13 @@ fn History.checked_save<K: Savable, Item: Savable, Time: Savable>(
   // Such a save would load, and show absences where no snapshot saw them.
   if not @has_same_keys_and_times(loaded) { fail Loss<Time>.altered_key_or_time }
   saved
+}
+
+// It takes the contents, so that they're freed before the bytes are loaded.
+fn Contents.into_save<K: Savable + Key + Owned, Item: Savable + Owned, Time: Savable + Owned>(
+  take self,
+) -> List<u8> fails TooDeep {
+  envelope.wrap(format_version, @encode())
 }
 
 // Returns what was lost in saving, given that the new save doesn't load with its own functions.
@@ -164,7 +171,7 @@ fn History.check_json_depth<K: Savable, Item: Savable, Time: Savable>(self) fail
         latest: none,
       }
 
-      encoded = alone.into_encoded()
+      encoded = alone.encode()
       if Contents<K, Item, Time>.decode(encoded) is none and deep_json.is_in(encoded) {
         fail TooDeep {}
       }
