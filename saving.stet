@@ -1,4 +1,4 @@
-// Saves a history as bytes, and loads it again. README.md describes the format.
+// Saves a history as bytes, and loads it again. FORMAT.md describes the format.
 part of histories
 
 // Raise this whenever `Contents` or `Period` is written differently.
