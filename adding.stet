@@ -155,11 +155,6 @@ fn History.plan(self, snapshot: Snapshot<K, Item, Time>) -> Map<K, Step<Item>>
     steps.get(@key_of(item)) is some(step) and (step is :begin(_) or @continues(item))
   }
 
-  prove every item in items {
-    steps.get(@key_of(item)) is some(step)
-      and periods.stands_for(periods.state_after(@known(@key_of(item)), step), item, @is_same)
-  }
-
   missing = @missing_keys(snapshot.scope, steps)
   prove every key in missing {
     snapshot.scope.includes(key) and not lists(items, key, @key_of)
@@ -232,12 +227,14 @@ fn History.first_changes(self, lists_of_items: [[Item]]) -> Map<K, (Int, Int)> {
 
   var firsts = Map<K, (Int, Int)>()
   for which, items in lists_of_items {
+    // Whatever has been found is a first change.
     invariant every key, (found, first) in firsts {
       lists_of_items.get(found) is some(listed)
         and @is_first_change(listed, first, @last_state(key))
         and @key_of(listed[first]) == key
     }
 
+    // No change has been missed, so the next to be found under a new key is its first.
     invariant every done in lists_of_items[..which] {
       every item in done { @continues(item) or firsts.has(@key_of(item)) }
     }

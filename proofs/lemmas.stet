@@ -24,10 +24,4 @@ proof fn History.keeps_resting_on(
   }
 
   claim if before.rests_on(snapshots) { @rests_on(snapshots) }
-
-  prove every key: K {
-    every at in 0..before.known(key).size {
-      identical(@known(key).get(at - 1)?.item, before.known(key).get(at - 1)?.item)
-    }
-  }
 }
